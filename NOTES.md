@@ -1,0 +1,19 @@
+# Notes
+
+## Open questions
+SPEC.md is silent on these. Each has the answer that the program gives today.
+
+- **What are "busy hours"?** The usual contract: the upstream bills the 95th percentile of the intervals' rates. The percentile is an option.
+- **Which direction is the traffic?** The one that's billed, as a single series. Traffic from a block is assumed to arrive on the link that traffic to it would leave by, though the other network decides that.
+- **Is a block that's split between two offers a sure saving?** No, even if together they cover all of it, or one does alone. Nobody knows which link's capacity it would use. So adding an offer can lower the sure saving by more than its price.
+- **Where does traffic above a link's capacity go?** Back to the upstream, and never to another offer. Real routers don't do that unaided, so it's shown apart, as overflow.
+- **Do overlapping traffic rows count the same bytes?** No. Each row is separate traffic, anywhere in its block, so repeated and nested rows add up.
+- **How many is "a few" offers?** Up to 12, which is 4,096 combinations. More are refused, since each one doubles the work and the report.
+
+## Rules that must always hold
+1. In every interval, the traffic across all links adds up exactly to what I measured. Nothing is lost, and overlapping offers never count it twice.
+2. The most specific advertised block wins.
+3. A measured block that an offer only partly covers is never counted as a sure saving.
+4. No connection carries more than its capacity, and one that I don't buy carries nothing.
+5. IPv4 and IPv6 are never mistaken for each other, and a block that mixes their forms is refused.
+6. Wherever the traffic really is inside its measured blocks, I'd pay no more than the monthly cost that's shown.
