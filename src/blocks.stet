@@ -13,6 +13,13 @@ pub fn Span.contains(self, other: Span) -> Bool { @first <= other.first and othe
 
 pub fn Span.overlaps(self, other: Span) -> Bool { @first <= other.last and other.first <= @last }
 
+pub fn Span.halves(self) -> (Span, Span) {
+  require @first < @last
+
+  middle = @first.floor_div(2) + @last.floor_div(2)  // The sum of the ends may not fit.
+  (Span { first: @first, last: middle }, Span { first: middle + 1, last: @last })
+}
+
 pub data Block { family: Family, span: Span, length: PrefixLength }
 
 pub fn Block.parse(text: Str) -> Block {

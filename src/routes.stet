@@ -51,3 +51,36 @@ pub fn best_match(matches: [Match], bought: Combination) -> Match {
 
   best
 }
+
+pub spec fn Route.has(self, family: Family, address: Address) -> Bool {
+  @block.family == family and @block.span.first <= address <= @block.span.last
+}
+
+// Whether `link` is up and advertises the address, and no link that's up does so more specifically.
+// The upstream reaches every address, as if it advertised a block of length 0.
+pub spec fn is_most_specific(
+  link: Link,
+  routes: [Route],
+  bought: Combination,
+  family: Family,
+  address: Address,
+) -> Bool {
+  (link is :upstream and is_unbeaten(0, routes, bought, family, address)) or any own in routes {
+    own.link == link
+      and link.is_up(bought)
+      and own.has(family, address)
+      and is_unbeaten(own.block.length, routes, bought, family, address)
+  }
+}
+
+pub spec fn is_unbeaten(
+  length: Int,
+  routes: [Route],
+  bought: Combination,
+  family: Family,
+  address: Address,
+) -> Bool {
+  every rival in routes {
+    if rival.link.is_up(bought) and rival.has(family, address) { rival.block.length <= length }
+  }
+}

@@ -1,0 +1,173 @@
+// Works out which links can carry a measured block's traffic. Routes may cut the block into pieces,
+// and nobody knows which piece the traffic was in.
+import ./blocks { Address, Block, Span }
+import ./netip { Family }
+import ./routes { Combination, Link, Match, Route, best_match, is_most_specific }
+
+// For each piece of a block, the routes that match its addresses. Pieces that are alike are kept
+// once. This doesn't depend on what's bought, so every combination shares it.
+type Pieces = Set<List<Match>>
+
+spec fn matches_at(routes: [Route], family: Family, address: Address) -> [Match] {
+  routes.filter(route => route.has(family, address)).map(route => route.as_match())
+}
+
+pub type Coverage {
+  pub readonly routes: List<Route>,
+  pub readonly blocks: List<Block>,
+  pieces: List<Pieces>,
+}
+  claim @pieces.size == @blocks.size
+  claim every at, block in @blocks { describes(@pieces[at], @routes, block.family, block.span) }
+
+// No address in the span is left out of the pieces.
+spec fn describes(pieces: Pieces, routes: [Route], family: Family, span: Span) -> Bool {
+  every address: Address {
+    if span.has(address) { pieces.has(matches_at(routes, family, address)) }
+  }
+}
+
+pub fn Coverage.new(take routes: List<Route>, take blocks: List<Block>) -> Coverage {
+  claim result.routes == old routes and result.blocks == old blocks
+
+  var found = Map<Block, Pieces>()
+  survey(blocks.sorted_by(block => block.span.first), routes, edit found)
+  pieces = blocks.map(block => found.get(block) else panic("every block was surveyed"))
+  Coverage { routes, blocks, pieces }
+}
+
+// `unsure` has each link that some part of the block goes to.
+pub type Destination = sure(Link) | unsure(List<Link>)
+
+// Says where the traffic of `blocks[at]` goes.
+pub fn Coverage.destination(self, at: Size, bought: Combination) -> Destination {
+  require at < @blocks.size
+
+  // **The most specific advertised block wins,** at every address of the measured block.
+  claim every address: Address {
+    if @blocks[at].span.has(address) {
+      match result {
+        :sure(link) => is_most_specific(link, @routes, bought, @blocks[at].family, address)
+        :unsure(links) => any link in links {
+          is_most_specific(link, @routes, bought, @blocks[at].family, address)
+        }
+      }
+    }
+  }
+
+  // **Partial cover is never sure.** The offer is bought, and advertises every address.
+  claim if result is :sure(:offer(id)) {
+    bought.has(id) and every address: Address {
+      if @blocks[at].span.has(address) {
+        any route in @routes {
+          route.link == :offer(id) and route.has(@blocks[at].family, address)
+        }
+      }
+    }
+  }
+
+  links = winners(@pieces[at], bought)
+  prove every address: Address {
+    if @blocks[at].span.has(address) {
+      any link in links {
+        is_most_specific(link, @routes, bought, @blocks[at].family, address)
+      }
+    }
+  } by {
+    best_is_most_specific(@routes, bought, @blocks[at].family, address)
+  }
+
+  if links is [link] { :sure(link) } else { :unsure(links) }
+}
+
+proof fn best_is_most_specific(
+  routes: [Route],
+  bought: Combination,
+  family: Family,
+  address: Address,
+) {
+  require routes.size <= 1 << 48, bought.size <= 1 << 48
+  claim is_most_specific(
+    best_match(matches_at(routes, family, address), bought).link,
+    routes,
+    bought,
+    family,
+    address,
+  )
+
+  prove every route in routes {
+    if route.has(family, address) { matches_at(routes, family, address).has(route.as_match()) }
+  }
+
+  prove every found in matches_at(routes, family, address) {
+    any route in routes { route.has(family, address) and route.as_match() == found }
+  }
+}
+
+fn winners(pieces: Pieces, bought: Combination) -> List<Link> {
+  claim every piece in pieces { result.has(best_match(piece, bought).link) }
+
+  var links = List<Link>()
+  for piece in pieces { links.push_unique(best_match(piece, bought).link) }
+  links
+}
+
+// Each half of the sorted blocks gets only the routes near it, which saves comparing every block
+// with every route.
+fn survey(blocks: [Block], routes: [Route], edit found: Map<Block, Pieces>) {
+  claim every block in blocks {
+    found.get(block) is some(pieces) and describes(pieces, routes, block.family, block.span)
+  }
+
+  claim every other: Block {
+    blocks.has(other) or identical(found.get(other), (old found).get(other))
+  }
+
+  if blocks.is_empty() { return }
+  nearby = overlapping(routes, hull(blocks))
+  if blocks is [block] {
+    var pieces: Pieces = Set()
+    add_pieces(edit pieces, nearby, block.family, block.span)
+    found[block] = pieces
+  } else {
+    survey(blocks[..blocks.size / 2], nearby, edit found)
+    survey(blocks[blocks.size / 2..], nearby, edit found)
+  }
+}
+
+fn hull(blocks: [Block]) -> Span {
+  require blocks.size > 0
+  claim every block in blocks { result.contains(block.span) }
+
+  var span = blocks[0].span
+  for block in blocks {
+    span = Span { first: min(span.first, block.span.first), last: max(span.last, block.span.last) }
+  }
+
+  span
+}
+
+fn overlapping(routes: [Route], span: Span) -> List<Route> {
+  claim every family: Family, address: Address {
+    if span.has(address) {
+      matches_at(result, family, address) == matches_at(routes, family, address)
+    }
+  }
+
+  routes.filter(route => route.block.span.overlaps(span))
+}
+
+// Halves the span until no route starts or ends inside it, which takes at most 128 levels.
+fn add_pieces(edit pieces: Pieces, routes: [Route], family: Family, span: Span) {
+  claim every piece in old pieces { pieces.has(piece) }
+  claim describes(pieces, routes, family, span)
+
+  if routes.all(route => route.block.family != family or route.block.span.contains(span)) {
+    pieces.add(routes.filter(route => route.block.family == family).map(route => route.as_match()))
+    return
+  }
+
+  (lower, upper) = span.halves()
+  add_pieces(edit pieces, overlapping(routes, lower), family, lower)
+  add_pieces(edit pieces, overlapping(routes, upper), family, upper)
+}

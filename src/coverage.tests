@@ -1,0 +1,86 @@
+fn route(link: Link, block: Str) -> Route { Route { link, block: Block.parse(block) } }
+
+fn destination_of(block: Str, take routes: List<Route>, bought: Combination) -> Destination {
+  Coverage.new(routes, [Block.parse(block)]).destination(0, bought)
+}
+
+test "a block inside an offer is sure, and one that's partly inside isn't" {
+  routes: List<Route> = [route(:offer(0), "10.0.0.0/16")]
+  expect destination_of("10.0.0.0/16", routes, [0]) == :sure(:offer(0))
+  expect destination_of("10.0.255.0/24", routes, [0]) == :sure(:offer(0))
+  expect destination_of("10.0.0.0/15", routes, [0]) == :unsure([:offer(0), :upstream])
+  expect destination_of("10.0.0.0/15", routes, []) == :sure(:upstream)
+  expect destination_of("10.1.0.0/16", routes, [0]) == :sure(:upstream)
+}
+
+test "an offer's smaller blocks can cover a measured block between them" {
+  routes: List<Route> = [route(:offer(0), "10.0.0.0/25"), route(:offer(0), "10.0.0.128/25")]
+  expect destination_of("10.0.0.0/24", routes, [0]) == :sure(:offer(0))
+}
+
+test "a block that's advertised twice doesn't cover twice as much" {
+  routes: List<Route> = [route(:offer(0), "10.0.0.0/25"), route(:offer(0), "10.0.0.0/25")]
+  expect destination_of("10.0.0.0/24", routes, [0]) == :unsure([:offer(0), :upstream])
+}
+
+test "one address that goes elsewhere makes all of IPv6 unsure" {
+  rival = each(Link.offer(1), Link.upstream)
+  routes: List<Route> = [route(:offer(0), "::/0"), route(rival, "2001:db8::1/128")]
+  expect destination_of("::/0", routes, [0, 1]) == :unsure([:offer(0), rival])
+}
+
+test "a route of one family never matches the other" {
+  expect destination_of("10.0.0.0/8", [route(:offer(0), "::/0")], [0]) == :sure(:upstream)
+  expect destination_of("::/0", [route(:offer(0), "10.0.0.0/8")], [0]) == :sure(:upstream)
+}
+
+// A block among the 16 addresses of 10.0.0.0/28, so that blocks often overlap.
+type Host = Int where 0 <= it < 16
+type HostBits = Int where 0 <= it <= 4
+type Owner = Int where 0 <= it <= 3  // 3 is the upstream.
+data Small { host: Host, bits: HostBits }
+
+fn Small.has(self, host: Int) -> Bool { (host >> @bits) == (@host >> @bits) }
+
+fn Small.written(self) -> Text { "10.0.0.{(@host >> @bits) << @bits}/{32 - @bits}" }
+
+fn link_of(owner: Owner) -> Link {
+  if owner == 3 { :upstream } else { :offer(owner) }
+}
+
+fn look_up(host: Int, advertised: [(Owner, Small)], bought: Combination) -> Link {
+  for bits in 0..=4 {
+    for owner in bought + [3] {
+      if advertised.any(((by, block)) => by == owner and block.bits == bits and block.has(host)) {
+        return link_of(owner)
+      }
+    }
+  }
+
+  :upstream
+}
+
+test "it agrees with looking up every address" (
+  advertised: List<(Owner, Small)>,
+  measured: List<Small>,
+  is_bought: [Bool; 3],
+) {
+  all: Combination = [0, 1, 2]
+  bought = all.filter(id => is_bought[id])
+  coverage = Coverage.new(
+    advertised.map(((owner, block)) => route(link_of(owner), block.written())),
+    measured.map(block => Block.parse(block.written())),
+  )
+
+  for at, block in measured {
+    var expected = Set<Link>()
+    for host in 0..16 {
+      if block.has(host) { expected.add(look_up(host, advertised, bought)) }
+    }
+
+    match coverage.destination(at, bought) {
+      :sure(link) => expect expected.keys() == [link]
+      :unsure(links) => expect links.size > 1 and expected.keys() == links
+    }
+  }
+}
