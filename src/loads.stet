@@ -1,0 +1,96 @@
+// Shares out one interval's traffic among the links.
+import ./coverage { Destination }
+
+pub type ByteCount = Int where it >= 0
+
+// `block` is a position in the list of measured blocks.
+pub data Sample { block: Size, bytes: ByteCount }
+
+pub type Interval {
+  pub readonly start: Moment,
+  pub readonly samples: List<Sample> = [],
+  pub readonly total: ByteCount = 0,
+}
+  claim @total == @samples.sum(sample => sample.bytes)
+
+pub fn Interval.new(start: Moment) -> Interval { Interval { start } }
+
+pub data TooManyBytes {}
+
+pub fn Interval.add(edit self, sample: Sample) {
+  claim if succeeds { @samples == old @samples + [sample] }
+
+  @total = @total.checked_add(sample.bytes) else fail TooManyBytes {}
+  @samples.push(sample)
+}
+
+// Each byte of an interval is in just one of the first four fields.
+pub data Loads {
+  carried: List<Int>,  // by each offer
+  upstream: Int,       // is routed to the upstream
+  overflow: Int,       // is routed to an offer that has no room for it
+  unsure: Int,         // is in a block that's split between links
+  movable: Int,        // the offers could carry no more of `unsure` than this
+}
+
+// Whatever an offer doesn't surely carry is billed by the upstream.
+pub fn Loads.billed(self) -> Int { @upstream + @overflow + @unsure }
+
+pub fn Loads.billed_at_best(self) -> Int { @billed() - @movable }
+
+// There's a destination for each measured block, and a capacity for each offer.
+pub fn Interval.reroute(self, destinations: [Destination], capacities: [ByteCount]) -> Loads {
+  // **Nothing is lost or counted twice.**
+  claim result.carried.sum() + result.upstream + result.overflow + result.unsure == @total
+
+  // **An offer carries only what's surely its own,** and as much of that as fits.
+  claim result.carried.size == capacities.size
+  claim every id, carried in result.carried {
+    carried == min(capacities[id], sure_bytes(@samples, destinations, id))
+  }
+
+  claim every carried in result.carried { carried >= 0 }
+  claim result.upstream >= 0 and result.overflow >= 0 and 0 <= result.movable <= result.unsure
+
+  var sure = List.filled(capacities.size, 0), possible = List.filled(capacities.size, 0)
+  var upstream = 0, unsure = 0
+  for at, sample in @samples {
+    invariant sure.sum() + upstream + unsure == @samples[..at].sum(done => done.bytes)
+    invariant every id, bytes in sure {
+      bytes >= 0 and bytes == sure_bytes(@samples[..at], destinations, id)
+    }
+
+    invariant every bytes in possible { bytes >= 0 }
+
+    match destinations[sample.block] {
+      :sure(:offer(id)) => sure[id] += sample.bytes
+      :sure(:upstream) => upstream += sample.bytes
+      :unsure(links) => {
+        unsure += sample.bytes
+        for link in links {
+          if link is :offer(id) { possible[id] += sample.bytes }
+        }
+      }
+    }
+  }
+
+  var carried = List<Int>(), overflow = 0, movable = 0
+  for id, capacity in capacities {
+    invariant carried.size == id and carried.sum() + overflow == sure[..id].sum()
+    invariant every done, bytes in carried { bytes == min(capacities[done], sure[done]) }
+
+    fitting = min(capacity, sure[id])
+    carried.push(fitting)
+    overflow += sure[id] - fitting
+    movable += min(min(possible[id], capacity - fitting), unsure - movable)
+  }
+
+  Loads { carried, upstream, overflow, unsure, movable }
+}
+
+pub spec fn sure_bytes(samples: [Sample], destinations: [Destination], offer: Int) -> Int {
+  samples.sum(sample => {
+    is_own = destinations.get(sample.block) is some(:sure(:offer(id))) and id == offer
+    if is_own { sample.bytes } else { 0 }
+  })
+}
