@@ -1,9 +1,9 @@
 // What the upstream charges for a month.
 
-type Reais = Decimal(2)
+pub type Reais = Decimal(2)
 pub type Money = Reais where it >= 0
 
-type FineReais = Decimal(4)
+pub type FineReais = Decimal(4)
 pub type UnitPrice = FineReais where it >= 0
 
 pub type Mbps = Int where it >= 0

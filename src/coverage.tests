@@ -1,3 +1,5 @@
+import ./small_network { Owner, Small, link_of, look_up }
+
 fn route(link: Link, block: Str) -> Route { Route { link, block: Block.parse(block) } }
 
 fn destination_of(block: Str, take routes: List<Route>, bought: Combination) -> Destination {
@@ -32,32 +34,6 @@ test "one address that goes elsewhere makes all of IPv6 unsure" {
 test "a route of one family never matches the other" {
   expect destination_of("10.0.0.0/8", [route(:offer(0), "::/0")], [0]) == :sure(:upstream)
   expect destination_of("::/0", [route(:offer(0), "10.0.0.0/8")], [0]) == :sure(:upstream)
-}
-
-// A block among the 16 addresses of 10.0.0.0/28, so that blocks often overlap.
-type Host = Int where 0 <= it < 16
-type HostBits = Int where 0 <= it <= 4
-type Owner = Int where 0 <= it <= 3  // 3 is the upstream.
-data Small { host: Host, bits: HostBits }
-
-fn Small.has(self, host: Int) -> Bool { (host >> @bits) == (@host >> @bits) }
-
-fn Small.written(self) -> Text { "10.0.0.{(@host >> @bits) << @bits}/{32 - @bits}" }
-
-fn link_of(owner: Owner) -> Link {
-  if owner == 3 { :upstream } else { :offer(owner) }
-}
-
-fn look_up(host: Int, advertised: [(Owner, Small)], bought: Combination) -> Link {
-  for bits in 0..=4 {
-    for owner in bought + [3] {
-      if advertised.any(((by, block)) => by == owner and block.bits == bits and block.has(host)) {
-        return link_of(owner)
-      }
-    }
-  }
-
-  :upstream
 }
 
 test "it agrees with looking up every address" (

@@ -33,6 +33,11 @@ pub data Loads {
   movable: Int,        // the offers could carry no more of `unsure` than this
 }
 
+pub fn Loads.parts(self) -> List<Int> { @carried + [@upstream, @overflow, @unsure] }
+
+// The names of the parts that follow the offers'.
+pub const other_parts: List<Text> = ["upstream", "overflow", "unsure"]
+
 // Whatever an offer doesn't surely carry is billed by the upstream.
 pub fn Loads.billed(self) -> Int { @upstream + @overflow + @unsure }
 

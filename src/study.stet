@@ -1,0 +1,110 @@
+// Prices each combination of offers.
+import cores
+import ./billing { Contract, Money }
+import ./coverage { Coverage }
+import ./loads { ByteCount, Interval, Loads, other_parts }
+import ./routes { Combination, Link }
+
+// `capacity` is for one interval.
+pub data Offer { name: Text, monthly_price: Money, capacity: ByteCount }
+
+pub data Study {
+  contract: Contract,
+  offers: List<Offer>,
+  coverage: Coverage,
+  intervals: List<Interval>,
+} where intervals.size > 0
+
+// Those with fewer offers come first.
+pub fn Study.combinations(self) -> List<Combination> {
+  var all: List<Combination> = [[]]
+  for id in 0..@offers.size { all.append(all.map(bought => bought + [id])) }
+  all.sorted_by(bought => bought.size)
+}
+
+pub fn Study.reroute(self, bought: Combination) -> List<Loads> {
+  // **In every interval, the traffic adds up exactly to what was measured.**
+  claim result.size == @intervals.size
+  claim every at, loads in result {
+    loads.parts().sum() == @intervals[at].samples.sum(sample => sample.bytes)
+  }
+
+  destinations = List.filled_by(@coverage.blocks.size, at => @coverage.destination(at, bought))
+  capacities = @offers.map(offer => offer.capacity)
+  @intervals.map(interval => interval.reroute(destinations, capacities))
+}
+
+// The positions of the intervals that are at or above the level that's billed with no offers.
+pub fn Study.busy_intervals(self) -> List<Size> {
+  level = @contract.busy_level(@intervals.map(interval => Int(interval.total)))
+  var busy = List<Size>()
+  for at, interval in @intervals {
+    if interval.total >= level { busy.push(at) }
+  }
+
+  busy
+}
+
+pub data Estimate {
+  bought: Combination,
+  fees: Money,
+  billed_level: Int,
+  cost: Money,  // if the upstream carries all that's unsure
+  cost_at_best: Money,
+  busy_parts: List<i128>,  // each of `Loads.parts`, added up over the busy intervals
+}
+
+fn Study.estimate(self, bought: Combination, busy: [Size]) -> Estimate {
+  month = @reroute(bought)
+  fees = billing.total(bought.map(id => @offers[id].monthly_price))
+
+  // The percentile is taken afresh, since an offer can move the upstream's busy hours.
+  billed_level = @contract.busy_level(month.map(loads => loads.billed()))
+  best_level = @contract.busy_level(month.map(loads => loads.billed_at_best()))
+
+  var busy_parts = List.filled(@offers.size + other_parts.size, i128(0))
+  for at in busy {
+    for part, bytes in month[at].parts() { busy_parts[part] += bytes }
+  }
+
+  Estimate {
+    bought,
+    fees,
+    billed_level,
+    cost: billing.total([fees, @contract.charge(billed_level)]),
+    cost_at_best: billing.total([fees, @contract.charge(best_level)]),
+    busy_parts,
+  }
+}
+
+// The cheapest comes first, and a tie goes to the one with fewer offers.
+pub fn Study.estimates(self) -> List<Estimate> {
+  busy = @busy_intervals()
+  estimates = cores.map(@combinations(), bought => @estimate(bought, busy))
+  estimates.sorted_by(estimate => estimate.cost)
+}
+
+// A measured block that some combination splits. `links` has every link that may get a part.
+pub data UnsureBlock { block: Size, links: List<Link>, busy_bytes: i128 }
+
+// The busiest comes first.
+pub fn Study.unsure_blocks(self) -> List<UnsureBlock> {
+  var blocks = List.filled_by(@coverage.blocks.size, block => {
+    UnsureBlock { block, links: [], busy_bytes: 0 }
+  })
+
+  for at in @busy_intervals() {
+    for sample in @intervals[at].samples { blocks[sample.block].busy_bytes += sample.bytes }
+  }
+
+  // Two links that split a block still do without the other offers, so pairs show every split.
+  for bought in @combinations().filter(bought => bought.size <= 2) {
+    for edit entry in blocks {
+      if @coverage.destination(entry.block, bought) is :unsure(links) {
+        for link in links { entry.links.push_unique(link) }
+      }
+    }
+  }
+
+  blocks.filter(entry => not entry.links.is_empty()).sorted_by(entry => -entry.busy_bytes)
+}

@@ -1,0 +1,114 @@
+import ./blocks { Block }
+import ./loads { Sample }
+import ./routes { Route }
+import ./small_network { Host, Owner, Small, link_of, look_up }
+
+// A byte in the billed interval costs one centavo. Of four intervals, the busiest is free.
+const contract = Contract { price: 1250, commit: 0, percentile: 75, interval_seconds: 1 }
+
+// The traffic is really at `block.host`, but the study is only told the block.
+type Slot = Int where 0 <= it < 4
+data Flow { slot: Slot, block: Small, bytes: u8 }
+
+// Each of the three offers costs ten centavos.
+fn study_of(advertised: [(Owner, Small)], flows: [Flow], capacities: [u8; 3]) -> Study {
+  var intervals = List.filled_by(4, slot => Interval(Moment.from_seconds(slot)))
+  for block, flow in flows {
+    intervals[flow.slot].add(Sample { block, bytes: flow.bytes })
+  }
+
+  routes = advertised.map(((owner, block)) => {
+    Route { link: link_of(owner), block: Block.parse(block.written()) }
+  })
+
+  Study {
+    contract,
+    offers: capacities.map(capacity => Offer { name: "", monthly_price: 0.1, capacity }),
+    coverage: Coverage.new(routes, flows.map(flow => Block.parse(flow.block.written()))),
+    intervals,
+  }
+}
+
+fn single(host: Host) -> Small { Small { host, bits: 0 } }
+
+test "every combination is tried once" {
+  expect study_of([], [], [0; 3]).combinations()
+    == [[], [0], [1], [2], [0, 1], [0, 2], [1, 2], [0, 1, 2]]
+}
+
+test "two offers of the same block save its traffic once" {
+  flows = List.filled_by(4, slot => Flow { slot, block: single(0), bytes: 100 })
+  estimates = study_of([(0, single(0)), (1, single(0))], flows, [255; 3]).estimates()
+  expect estimates[..3].map(estimate => estimate.bought) == [[0], [1], [0, 1]]
+  expect estimates.map(estimate => estimate.cost.units) == [10, 10, 20, 20, 20, 30, 100, 110]
+}
+
+test "an offer that empties the busy hours leaves other hours to be billed" {
+  flows = [
+    Flow { slot: 0, block: single(0), bytes: 100 },
+    Flow { slot: 1, block: single(0), bytes: 100 },
+    Flow { slot: 2, block: single(1), bytes: 95 },
+    Flow { slot: 3, block: single(1), bytes: 95 },
+  ]
+
+  estimates = study_of([(0, single(0))], flows, [255; 3]).estimates()
+  expect estimates[0].bought.is_empty() and estimates[0].cost == 1
+  expect estimates[1].cost == 1.05 and estimates[1].busy_parts == [200, 0, 0, 0, 0, 0]
+}
+
+// Returns each estimate with the real cost in centavos, as worked out from the real addresses.
+fn with_real_costs(
+  advertised: [(Owner, Small)],
+  flows: [Flow],
+  capacities: [u8; 3],
+) -> List<(Estimate, Int)> {
+  study_of(advertised, flows, capacities).estimates().map(estimate => {
+    var upstream = [0; 4], room = [capacities; 4]
+    for flow in flows {
+      var left = flow.bytes
+      if look_up(flow.block.host, advertised, estimate.bought) is :offer(id) {
+        fitting = min(left, room[flow.slot][id])
+        room[flow.slot][id] -= fitting
+        left -= fitting
+      }
+
+      upstream[flow.slot] += left
+    }
+
+    (estimate, upstream.sorted()[2] + 10 * estimate.bought.size)
+  })
+}
+
+test "the real cost is between the two estimates" (
+  advertised: List<(Owner, Small)>,
+  flows: [Flow; 12],
+  capacities: [u8; 3],
+) {
+  for (estimate, real) in with_real_costs(advertised, flows, capacities) {
+    expect estimate.cost_at_best.units <= real <= estimate.cost.units
+  }
+}
+
+test "if single addresses are measured, both estimates are the real cost" (
+  advertised: List<(Owner, Small)>,
+  flows: [Flow; 12],
+  capacities: [u8; 3],
+) {
+  exact = flows.map(flow => Flow { ..flow, block: single(flow.block.host) })
+  for (estimate, real) in with_real_costs(advertised, exact, capacities) {
+    expect estimate.cost_at_best.units == real and estimate.cost.units == real
+  }
+}
+
+test "a block is listed as unsure with just the links that any combination splits it between" (
+  advertised: List<(Owner, Small)>,
+  flow: Flow,
+) {
+  study = study_of(advertised, [flow], [0; 3])
+  var expected = Set<Link>()
+  for bought in study.combinations() {
+    if study.coverage.destination(0, bought) is :unsure(links) { expected.extend(links) }
+  }
+
+  expect Set.of(study.unsure_blocks().flat_map(entry => entry.links)) == expected
+}
