@@ -22,6 +22,10 @@ pub fn Study.combinations(self) -> List<Combination> {
   all.sorted_by(bought => bought.size)
 }
 
+pub fn Study.name_of(self, bought: Combination) -> Text {
+  if bought.is_empty() { "none" } else { bought.map(id => @offers[id].name).join("+") }
+}
+
 pub fn Study.reroute(self, bought: Combination) -> List<Loads> {
   // **In every interval, the traffic adds up exactly to what was measured.**
   claim result.size == @intervals.size

@@ -1,0 +1,62 @@
+// Writes up a study.
+import time { Timestamp }
+import unicode { Align }
+import ./billing { Contract }
+import ./study { Estimate, Study }
+
+pub fn summary(study: Study) -> Text {
+  estimates = study.estimates()
+  [period(study), costs(study, estimates)].join("\n")
+}
+
+fn period(study: Study) -> Text {
+  (count, seconds) = (study.intervals.size, study.contract.interval_seconds)
+  (first, last) = (study.intervals[0].start, study.intervals[count - 1].start)
+  var text = "{count.with_noun("interval", "intervals")} of {seconds} s, "
+  text.add("starting from {Timestamp.of(first)} to {Timestamp.of(last)}\n")
+
+  missing = (last - first).seconds() / seconds + 1 - count
+  if missing > 0 {
+    text.add("Warning: the file skips {missing.with_noun("interval", "intervals")}, ")
+    text.add("which the estimates leave out. Is --interval-seconds right?\n")
+  }
+
+  text
+}
+
+fn costs(study: Study, estimates: [Estimate]) -> Text {
+  today = estimates.first_where(estimate => estimate.bought.is_empty())
+    else panic("buying nothing is one of the combinations")
+
+  var rows: List<List<Text>> = [
+    ["offers", "billed Mbps", "upstream", "fees", "total", "sure saving", "at most"],
+  ]
+
+  for estimate in estimates {
+    rows.push([
+      study.name_of(estimate.bought),
+      mbps(estimate.billed_level, 1, study.contract),
+      "{estimate.cost - estimate.fees}",
+      "{estimate.fees}",
+      "{estimate.cost}",
+      "{today.cost - estimate.cost}",
+      "{today.cost - estimate.cost_at_best}",
+    ])
+  }
+
+  billed = "with the upstream billed at percentile {study.contract.percentile}"
+  section("Monthly cost in R$, cheapest first, {billed}", rows)
+}
+
+// The first row has the headings. The first `labels` columns are words, and the rest are numbers.
+fn section(title: Str, rows: [List<Text>], labels: Int = 1) -> Text {
+  alignments = List.filled_by(rows[0].size, at => if at < labels { Align.left } else { :right })
+  "{title}\n{unicode.format_table(rows, alignments)}"
+}
+
+// The average rate of `bytes` over that many intervals, to the nearest tenth.
+fn mbps(bytes: i128, intervals: Size, contract: Contract) -> Text {
+  tenths = bytes.mul_div(10, i128(intervals) * contract.bytes_per_mbps(), :half_up)
+    else panic("a rate is over at least one interval")
+  "{tenths / 10}.{tenths % 10}"
+}
