@@ -17,6 +17,7 @@ data Options {
   commit: Mbps = 0,                         // the least rate that the upstream bills
   percentile: Percentile = 95,              // the percentile of the intervals that it bills
   interval_seconds: IntervalSeconds = 300,  // the length of each interval of traffic
+  unsure: Size = 20,                        // how many of the unsure blocks to list
 }
 
 Options is cli.Cli {
@@ -52,7 +53,7 @@ fn run(options: Options) {
   coverage = Coverage(routes, traffic.blocks.keys())
   study = Study { contract, offers, coverage, intervals: take traffic.intervals }
 
-  output = report.summary(study) catch TooMuchMoney(_) {
+  output = report.summary(study, traffic.blocks.values(), options.unsure) catch TooMuchMoney(_) {
     fail Failure { exit_code: 1, message: "a monthly cost is too large to count" }
   }
 

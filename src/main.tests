@@ -35,9 +35,34 @@ test "the report, as worked out by hand" with scenarios {
     narrow              85.0    170.00  20.50  190.50        79.50    79.50
     none               135.0    270.00   0.00  270.00         0.00     0.00
 
+    Peak traffic in Mbps, averaged over the 1 busiest interval
+    offers        wide  narrow  upstream  overflow  unsure  total
+    wide         100.0     0.0       5.0      20.0    10.0  135.0
+    wide+narrow   40.0    50.0       5.0      30.0    10.0  135.0
+    narrow         0.0    50.0      55.0      30.0     0.0  135.0
+    none           0.0     0.0     135.0       0.0     0.0  135.0
+
+    Unsure blocks, which at least one combination splits between links
+    block          may go to       peak Mbps
+    2001:db8::/32  wide, upstream       10.0
+
     """
 
   with_tool(() => { expect run_command(usual) == CommandResult { stdout } })
+}
+
+test "the busiest unsure blocks are listed, and the rest are counted" with scenarios {
+  with_tool(() => {
+    write_file("routes", "{routes}upstream,10.0.1.128/25")
+    expect run_command("{usual} --unsure 1").stdout.lines().last_items(2) == [
+      "10.0.1.0/24  wide, narrow, upstream       80.0",
+      "and 1 more, which --unsure 2 lists too",
+    ]
+
+    write_file("routes", "{routes}wide,2001:db8:8000::/33")
+    expect run_command(usual).stdout
+      .ends_with("Every measured block can be assigned confidently.\n")
+  })
 }
 
 test "no offer pays off below the commit" with scenarios {

@@ -2,11 +2,19 @@
 import time { Timestamp }
 import unicode { Align }
 import ./billing { Contract }
+import ./loads { other_parts }
+import ./routes { Link }
 import ./study { Estimate, Study }
 
-pub fn summary(study: Study) -> Text {
+// `spellings` has the text of each measured block.
+pub fn summary(study: Study, spellings: [Text], most_unsure: Size) -> Text {
   estimates = study.estimates()
-  [period(study), costs(study, estimates)].join("\n")
+  [
+    period(study),
+    costs(study, estimates),
+    busy_traffic(study, estimates),
+    unsure_blocks(study, spellings, most_unsure),
+  ].join("\n")
 }
 
 fn period(study: Study) -> Text {
@@ -46,6 +54,54 @@ fn costs(study: Study, estimates: [Estimate]) -> Text {
 
   billed = "with the upstream billed at percentile {study.contract.percentile}"
   section("Monthly cost in R$, cheapest first, {billed}", rows)
+}
+
+fn busy_traffic(study: Study, estimates: [Estimate]) -> Text {
+  count = study.busy_intervals().size
+  var rows: List<List<Text>> = [["offers"] + part_names(study) + ["total"]]
+  for estimate in estimates {
+    amounts = estimate.busy_parts + [estimate.busy_parts.sum()]
+    rates = amounts.map(bytes => mbps(bytes, count, study.contract))
+    rows.push([study.name_of(estimate.bought)] + rates)
+  }
+
+  section(
+    "Peak traffic in Mbps, averaged over the {count.with_noun("busiest interval", "busiest intervals")}",
+    rows,
+  )
+}
+
+fn part_names(study: Study) -> List<Text> { study.offers.map(offer => offer.name) + other_parts }
+
+fn unsure_blocks(study: Study, spellings: [Text], most: Size) -> Text {
+  unsure = study.unsure_blocks()
+  if unsure.is_empty() { return "Every measured block can be assigned confidently.\n" }
+
+  count = study.busy_intervals().size
+  var rows: List<List<Text>> = [["block", "may go to", "peak Mbps"]]
+  for entry in unsure.first_items(most) {
+    names = entry.links.sorted_by(link => link.rank()).map(link => link_name(link, study))
+    rows.push([
+      spellings[entry.block],
+      names.join(", "),
+      mbps(entry.busy_bytes, count, study.contract),
+    ])
+  }
+
+  var text =
+    section("Unsure blocks, which at least one combination splits between links", rows, labels: 2)
+  if unsure.size > most {
+    text.add("and {unsure.size - most} more, which --unsure {unsure.size} lists too\n")
+  }
+
+  text
+}
+
+fn link_name(link: Link, study: Study) -> Text {
+  match link {
+    :offer(id) => study.offers[id].name
+    :upstream => "upstream"
+  }
 }
 
 // The first row has the headings. The first `labels` columns are words, and the rest are numbers.
