@@ -18,6 +18,7 @@ data Options {
   percentile: Percentile = 95,              // the percentile of the intervals that it bills
   interval_seconds: IntervalSeconds = 300,  // the length of each interval of traffic
   unsure: Size = 20,                        // how many of the unsure blocks to list
+  ledger: Bool,                             // print the bytes on each link in each interval instead
 }
 
 Options is cli.Cli {
@@ -53,12 +54,17 @@ fn run(options: Options) {
   coverage = Coverage(routes, traffic.blocks.keys())
   study = Study { contract, offers, coverage, intervals: take traffic.intervals }
 
-  output = report.summary(study, traffic.blocks.values(), options.unsure) catch TooMuchMoney(_) {
-    fail Failure { exit_code: 1, message: "a monthly cost is too large to count" }
-  }
-
-  io.with_stdout(print => print(output)) catch e {
-    fail Failure { exit_code: 3, message: "the output is incomplete: {e}" }
+  io.with_stdout(print => {
+    if options.ledger {
+      report.ledger(study, print)
+    } else {
+      print(report.summary(study, traffic.blocks.values(), options.unsure))
+    }
+  }) catch e {
+    fail match e {
+      TooMuchMoney(_) => Failure { exit_code: 1, message: "a monthly cost is too large to count" }
+      io.Error(problem) => Failure { exit_code: 3, message: "the output is incomplete: {problem}" }
+    }
   }
 }
 

@@ -65,6 +65,26 @@ test "the busiest unsure blocks are listed, and the rest are counted" with scena
   })
 }
 
+test "the ledger accounts for every byte" with scenarios {
+  stdout = """
+    offers,interval,wide,narrow,upstream,overflow,unsure,total
+    none,2026-11-01T22:55:00Z,0,0,7,0,0,7
+    none,2026-11-01T23:00:00Z,0,0,5062500000,0,0,5062500000
+    wide,2026-11-01T22:55:00Z,7,0,0,0,0,7
+    wide,2026-11-01T23:00:00Z,3750000000,0,187500000,750000000,375000000,5062500000
+    narrow,2026-11-01T22:55:00Z,0,0,0,0,7,7
+    narrow,2026-11-01T23:00:00Z,0,1875000000,2062500000,1125000000,0,5062500000
+    wide+narrow,2026-11-01T22:55:00Z,0,0,0,0,7,7
+    wide+narrow,2026-11-01T23:00:00Z,1500000000,1875000000,187500000,1125000000,375000000,5062500000
+
+    """
+
+  with_tool(() => {
+    write_file("traffic", "{traffic}\n2026-11-01T22:55:00Z,10.0.0.0/23,7")
+    expect run_command("{usual} --ledger") == CommandResult { stdout }
+  })
+}
+
 test "no offer pays off below the commit" with scenarios {
   with_tool(() => {
     lines =

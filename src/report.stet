@@ -1,4 +1,5 @@
 // Writes up a study.
+import csv
 import time { Timestamp }
 import unicode { Align }
 import ./billing { Contract }
@@ -15,6 +16,22 @@ pub fn summary(study: Study, spellings: [Text], most_unsure: Size) -> Text {
     busy_traffic(study, estimates),
     unsure_blocks(study, spellings, most_unsure),
   ].join("\n")
+}
+
+// Prints CSV with the exact bytes on each link, for every combination and interval.
+pub fn ledger<E>(study: Study, print: fn([u8]) fails E) {
+  var writer = csv.Writer.for_people(',', line_ending: :lf)
+  writer.write_row(["offers", "interval"] + part_names(study) + ["total"])
+  for bought in study.combinations() {
+    name = study.name_of(bought)
+    for at, loads in study.reroute(bought) {
+      interval = study.intervals[at]
+      parts = loads.parts().map(bytes => "{bytes}")
+      writer.write_row([name, "{Timestamp.of(interval.start)}"] + parts + ["{interval.total}"])
+    }
+
+    print(writer.take_text())
+  }
 }
 
 fn period(study: Study) -> Text {
