@@ -39,7 +39,11 @@ pub fn Loads.parts(self) -> List<Int> { @carried + [@upstream, @overflow, @unsur
 pub const other_parts: List<Text> = ["upstream", "overflow", "unsure"]
 
 // Whatever an offer doesn't surely carry is billed by the upstream.
-pub fn Loads.billed(self) -> Int { @upstream + @overflow + @unsure }
+pub fn Loads.billed(self) -> Int {
+  claim result == @parts().sum() - @carried.sum()
+
+  @upstream + @overflow + @unsure
+}
 
 pub fn Loads.billed_at_best(self) -> Int { @billed() - @movable }
 

@@ -33,6 +33,13 @@ pub fn Study.reroute(self, bought: Combination) -> List<Loads> {
     loads.parts().sum() == @intervals[at].samples.sum(sample => sample.bytes)
   }
 
+  // **No offer carries more than its capacity,** or anything at all unless it's bought.
+  claim every loads in result {
+    loads.carried.size == @offers.size and every id, carried in loads.carried {
+      0 <= carried <= if bought.has(id) { @offers[id].capacity } else { 0 }
+    }
+  }
+
   destinations = List.filled_by(@coverage.blocks.size, at => @coverage.destination(at, bought))
   capacities = @offers.map(offer => offer.capacity)
   @intervals.map(interval => interval.reroute(destinations, capacities))
