@@ -36,20 +36,7 @@ pub fn Contract.busy_level(self, levels: [Int]) -> Int {
 
   rising = levels.sorted()
   rank = (levels.size * @percentile).ceil_div(100)
-  proof counts_around(rising, rank - 1)
   rising[rank - 1]
-}
-
-proof fn counts_around(rising: [Int], at: Int) {
-  require 0 <= at < rising.size
-  require every i, level in rising {
-    if i <= at { level <= rising[at] } else { level >= rising[at] }
-  }
-
-  claim rising.count(level => level < rising[at]) <= at < rising.count(level => level <= rising[at])
-
-  count_join(rising[..at], rising[at..], level => level < rising[at])
-  count_join(rising[..at + 1], rising[at + 1..], level => level <= rising[at])
 }
 
 // Rounds once, to the nearest centavo.

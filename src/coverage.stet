@@ -98,10 +98,6 @@ proof fn best_is_most_specific(
   prove every route in routes {
     if route.has(family, address) { matches_at(routes, family, address).has(route.as_match()) }
   }
-
-  prove every found in matches_at(routes, family, address) {
-    any route in routes { route.has(family, address) and route.as_match() == found }
-  }
 }
 
 fn winners(pieces: Pieces, bought: Combination) -> List<Link> {

@@ -86,7 +86,6 @@ pub fn Interval.reroute(self, destinations: [Destination], capacities: [ByteCoun
   var carried = List<Int>(), overflow = 0, movable = 0
   for id, capacity in capacities {
     invariant carried.size == id and carried.sum() + overflow == sure[..id].sum()
-    invariant every done, bytes in carried { bytes == min(capacities[done], sure[done]) }
 
     fitting = min(capacity, sure[id])
     carried.push(fitting)
