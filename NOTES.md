@@ -17,3 +17,16 @@ SPEC.md is silent on these. Each has the answer that the program gives today.
 4. No connection carries more than its capacity, and one that I don't buy carries nothing.
 5. IPv4 and IPv6 are never mistaken for each other, and a block that mixes their forms is refused.
 6. Wherever the traffic really is inside its measured blocks, I'd pay no more than the monthly cost that's shown.
+
+## Other rules
+- If links advertise the same block, the offer that's listed first wins, and the upstream comes last.
+- A measured block is sure if several of one offer's smaller blocks cover it between them.
+- A block is refused if it's IPv4 mapped into IPv6, is IPv6 with a dotted part, has bits set past its length, has a zone or has no length.
+- Any wrong row stops the run, including a route for an offer that isn't listed. Extra columns are ignored.
+- Cells are separated by commas, and prices have a decimal point. An offer's price has at most two decimals, so that 1.500 isn't taken for R$ 1.50. Capacities are whole Mbps.
+- An offer's name is unique, has no + or control character, and isn't none, offers, interval, upstream, overflow, unsure or total.
+- Traffic rows may be in any order and time zone. Intervals that overlap are refused.
+- The intervals in the file stand for one month, however many there are. One with no rows is left out, not taken as zero, and the summary warns of it.
+- The percentile is by nearest rank, and is taken afresh for each combination. The charge is rounded once, half up, to the centavo.
+- Peak traffic is the average over the intervals at or above the level that's billed with no offers. Each rate is rounded by itself, so a row may seem a little off. The ledger is exact.
+- Combinations that cost the same are listed with the fewest offers first.
