@@ -65,13 +65,13 @@ A month of five-minute totals for 2,000 blocks, against a million routes, took 1
 ## What's proved
 For any routes, traffic and combination, once they've been read:
 - In every interval, the offers' bytes and the upstream, overflow and unsure bytes add up exactly to what was measured.
-- A block is only assigned to a link if, at every one of its addresses, no other link has a more specific route of the same family.
+- A block is only assigned to a link if, at every one of its addresses, neither the upstream nor a bought offer has a more specific route of the same family.
 - A block is only assigned to an offer that's bought and that advertises every one of its addresses.
 - An offer carries the traffic that's assigned to it, up to its capacity, and nothing else. One that isn't bought carries nothing.
 - The percentile of a series is the lowest level that that share of its intervals stays within.
 
 ## What's only tested
 - Against a model that routes one address at a time: that a block is only unsure if it's really split, who wins a tie, and that the real cost is between the two estimates wherever the traffic is inside its blocks.
-- By examples and generated input: the Go code and its refusal of mixed forms, turning blocks into ranges, reading the files, listing the combinations, turning bytes into money, and printing.
+- By examples and generated input: the Go code and its refusal of mixed forms, turning blocks into ranges, reading the files, listing the combinations, pairing each row with its block's assignment, turning bytes into money, and printing.
 
 NOTES.md has the assumptions behind the estimates.
