@@ -1,4 +1,5 @@
 // These tests call the real Go code.
+import ./small_network { block_starting_with }
 
 fn span(text: Str) -> Span { Block.parse(text).span }
 
@@ -25,6 +26,30 @@ test "an IPv4 block of any length has the right addresses" (number: u32, host_bi
   block = Block.parse("{dotted}/{32 - host_bits % 33}")
   expect block.family == :ipv4 and block.span.first == i128.min_value() + first
   expect block.span.last - block.span.first + 1 == size
+  expect block.length == 32 - host_bits % 33
+}
+
+test "an IPv6 block of every length has the right addresses" (bits: [Bool; 128]) {
+  digits = bits.map(is_set => if is_set { "1" } else { "0" }).join("")
+  for length in 0..=128 {
+    prefix = digits[..length]
+    text = block_starting_with(prefix, :ipv6)
+    if prefix.starts_with("0".repeat(80) + "1".repeat(16)) {
+      expect Block.parse(text) fails :mixed_forms(_)
+    } else {
+      block = Block.parse(text)
+      expect block.family == :ipv6 and block.length == length
+      expect block.span.first == address_of(prefix.pad_end(128, '0'))
+      expect block.span.last == address_of(prefix.pad_end(128, '1'))
+    }
+  }
+}
+
+// Reads 128 binary digits. Taking 1 from the first takes 2^127 from the number.
+fn address_of(digits: Str) -> Address {
+  var address = i128(digits[0] - '0') - 1
+  for digit in digits.bytes[1..] { address = address * 2 + (digit - '0') }
+  address
 }
 
 test "the spelling of an IPv6 block doesn't matter" {
@@ -40,6 +65,18 @@ test "mixed forms are refused" {
   expect Block.parse("::ffff:c000:200/120") fails :mixed_forms("192.0.2.0/24")
   expect Block.parse("::ffff:0:0/96") fails :mixed_forms("0.0.0.0/0")
   expect Block.parse("64:ff9b::192.0.2.0/120") fails :mixed_forms("64:ff9b::c000:200/120")
+}
+
+test "an IPv4 block of every length is refused inside IPv6" (number: u32) {
+  for length in 0..=32 {
+    digits = Int(number).to_radix(2, 32).first_bytes(length)
+    ipv4 = block_starting_with(digits, :ipv4)
+    dotted = "{ipv4.cut('/').0}/{96 + length}"
+    mapped = block_starting_with("0".repeat(80) + "1".repeat(16) + digits, :ipv6)
+    for text in [mapped, "::ffff:{dotted}", "::{dotted}", "64:ff9b::{dotted}"] {
+      expect Block.parse(text) fails :mixed_forms(_)
+    }
+  }
 }
 
 test "bits past the length are refused" {

@@ -1,4 +1,5 @@
-import ./small_network { Owner, Small, link_of, look_up }
+import arrays
+import ./small_network { Owner, Scale, Small, block_starting_with, link_of }
 
 fn route(link: Link, block: Str) -> Route { Route { link, block: Block.parse(block) } }
 
@@ -36,27 +37,47 @@ test "a route of one family never matches the other" {
   expect destination_of("::/0", [route(:offer(0), "10.0.0.0/8")], [0]) == :sure(:upstream)
 }
 
+test "a route doesn't match the block with the same numbers in the other family" {
+  digits = "11000000000000000000001000000001"[..each(0..=32)]
+  ipv4 = block_starting_with(digits, :ipv4)
+  ipv6 = block_starting_with("0".repeat(96) + digits, :ipv6)
+  routes: List<Route> = [route(:offer(0), ipv4), route(:offer(1), ipv6)]
+  coverage = Coverage.new(routes, [Block.parse(ipv4), Block.parse(ipv6)])
+  for id in 0..2 {
+    expect coverage.destination(id, [0, 1]) == :sure(:offer(id))
+    expect coverage.destination(id, [1 - id]) == :sure(:upstream)
+  }
+}
+
+test "at every length, half of a block is more specific than the whole" {
+  family = each(Family.all)
+  digits = "10".repeat(64)[..each(0..family.bits)]
+  [whole, lower, upper] =
+    arrays.map(["", "0", "1"], next => block_starting_with(digits + next, family))
+  routes: List<Route> = [route(:offer(0), whole), route(:offer(1), upper)]
+  expect destination_of(lower, routes, [0, 1]) == :sure(:offer(0))
+  expect destination_of(upper, routes, [0, 1]) == :sure(:offer(1))
+  expect destination_of(whole, routes, [0, 1]) == :unsure([:offer(0), :offer(1)])
+}
+
 test "it agrees with looking up every address" (
   advertised: List<(Owner, Small)>,
   measured: List<Small>,
   is_bought: [Bool; 3],
+  scale: Scale,
 ) {
   all: Combination = [0, 1, 2]
   bought = all.filter(id => is_bought[id])
   coverage = Coverage.new(
-    advertised.map(((owner, block)) => route(link_of(owner), block.written())),
-    measured.map(block => Block.parse(block.written())),
+    advertised.map(((owner, block)) => route(link_of(owner), block.written(scale))),
+    measured.map(block => Block.parse(block.written(scale))),
   )
 
   for at, block in measured {
-    var expected = Set<Link>()
-    for host in 0..16 {
-      if block.has(host) { expected.add(look_up(host, advertised, bought)) }
-    }
-
+    expected = block.links(advertised, bought)
     match coverage.destination(at, bought) {
-      :sure(link) => expect expected.keys() == [link]
-      :unsure(links) => expect links.size > 1 and expected.keys() == links
+      :sure(link) => expect expected == [link]
+      :unsure(links) => expect links.size > 1 and expected == links
     }
   }
 }

@@ -29,7 +29,7 @@ fn study_of(advertised: [(Owner, Small)], flows: [Flow], capacities: [u8; 3]) ->
   }
 }
 
-fn single(host: Host) -> Small { Small { host, bits: 0 } }
+fn single(host: Host) -> Small { Small { family: :ipv4, host, bits: 0 } }
 
 test "every combination is tried once" {
   expect study_of([], [], [0; 3]).combinations()
@@ -66,7 +66,7 @@ fn with_real_costs(
     var upstream = [0; 4], room = [capacities; 4]
     for flow in flows {
       var left = flow.bytes
-      if look_up(flow.block.host, advertised, estimate.bought) is :offer(id) {
+      if look_up(flow.block.family, flow.block.host, advertised, estimate.bought) is :offer(id) {
         fitting = min(left, room[flow.slot][id])
         room[flow.slot][id] -= fitting
         left -= fitting
@@ -94,7 +94,7 @@ test "if single addresses are measured, both estimates are the real cost" (
   flows: [Flow; 12],
   capacities: [u8; 3],
 ) {
-  exact = flows.map(flow => Flow { ..flow, block: single(flow.block.host) })
+  exact = flows.map(flow => Flow { ..flow, block: Small { ..flow.block, bits: 0 } })
   for (estimate, real) in with_real_costs(advertised, exact, capacities) {
     expect estimate.cost_at_best.units == real and estimate.cost.units == real
   }
