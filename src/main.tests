@@ -1,5 +1,6 @@
 // These tests run the real main, and the real Go code, on a simulated machine.
 import server/scenarios { CommandResult, run_command, start_command, write_file }
+import ./plain_study { Case }
 
 const offers = "name,monthly_price,capacity_mbps\nwide,30,100\nnarrow,20.50,50\n"
 const routes = "link,block\nwide,10.0.0.0/16\nnarrow,10.0.1.0/24\nwide,2001:db8::/33\n"
@@ -82,6 +83,13 @@ test "the ledger accounts for every byte" with scenarios {
   with_tool(() => {
     write_file("traffic", "{traffic}\n2026-11-01T22:55:00Z,10.0.0.0/23,7")
     expect run_command("{usual} --ledger") == CommandResult { stdout }
+  })
+}
+
+test "every row of any traffic file reaches the ledger" (case: Case) with scenarios {
+  with_tool(() => {
+    for (name, text) in case.files() { write_file(name, text) }
+    expect run_command("{case.arguments()} --ledger") == CommandResult { stdout: case.ledger() }
   })
 }
 
