@@ -25,6 +25,13 @@ fn with_tool(scene: fn()) {
   )
 }
 
+// The lines that a run prints, with one space between columns.
+fn printed_by(arguments: Str) -> List<Text> {
+  outcome = run_command(arguments)
+  expect outcome.exit_code == 0 and outcome.stderr == ""
+  outcome.stdout.lines().map(line => line.words().list().join(" "))
+}
+
 test "the report, as worked out by hand" with scenarios {
   stdout = """
     1 interval of 300 s, starting from 2026-11-01T23:00:00Z to 2026-11-01T23:00:00Z
@@ -50,6 +57,31 @@ test "the report, as worked out by hand" with scenarios {
     """
 
   with_tool(() => { expect run_command(usual) == CommandResult { stdout } })
+}
+
+test "peak traffic is the average of the intervals at or above the billed level" with scenarios {
+  // The totals are 100, 10, 60, 31 and 60 Mbps, so the median is 60, and three intervals are busy.
+  var rows = "interval,block,bytes\n"
+  for hour, (sure, unsure) in [(90, 10), (4, 6), (40, 20), (1, 30), (55, 5)] {
+    rows.add("2026-11-01T0{hour}:00:00Z,10.0.0.0/24,{sure * 450_000_000}\n")
+    rows.add("2026-11-01T0{hour}:00:00Z,2001:db8::/32,{unsure * 450_000_000}\n")
+  }
+
+  with_tool(() => {
+    write_file("traffic", rows)
+    lines = printed_by("{usual} --percentile 50 --interval-seconds 3600")
+    expect lines[4] == "wide 10.0 20.00 30.00 50.00 70.00 90.00"
+    expect lines[9] == "Peak traffic in Mbps, averaged over the 3 busiest intervals"
+    expect lines[11] == "wide 61.7 0.0 0.0 0.0 11.7 73.3"
+    expect lines[18] == "2001:db8::/32 wide, upstream 11.7"
+  })
+}
+
+test "every figure of the report agrees with the plain model" (case: Case) with scenarios {
+  with_tool(() => {
+    for (name, text) in case.files() { write_file(name, text) }
+    expect printed_by(case.arguments()) == case.summary()
+  })
 }
 
 test "the busiest unsure blocks are listed, and the rest are counted" with scenarios {
@@ -95,8 +127,7 @@ test "every row of any traffic file reaches the ledger" (case: Case) with scenar
 
 test "no offer pays off below the commit" with scenarios {
   with_tool(() => {
-    lines =
-      run_command("{usual} --commit 200").stdout.lines().map(line => line.words().list().join(" "))
+    lines = printed_by("{usual} --commit 200")
     expect lines[4] == "none 135.0 400.00 0.00 400.00 0.00 0.00"
     expect lines[5] == "narrow 85.0 400.00 20.50 420.50 -20.50 -20.50"
   })

@@ -1,7 +1,7 @@
 // The whole command, worked out slowly from the rows of its files. It calls none of the real code.
 import time
 import ./routes { Combination, Link }
-import ./small_network { Owner, Scale, Small }
+import ./small_network { Owner, Scale, Small, link_of }
 
 // These ranges are small, so that links fill up, and costs and intervals tie.
 pub type Rate = Int where 0 <= it <= 20
@@ -34,9 +34,9 @@ pub data Case {
   seconds: Seconds,
 }
 
-const all_names: List<Text> = ["west", "east", "north"]
+const owner_names: List<Text> = ["west", "east", "north", "upstream"]
 
-fn Case.names(self) -> List<Text> { all_names[..3 - @left_out] }
+fn Case.names(self) -> List<Text> { owner_names[..3 - @left_out] }
 
 fn Case.advertised(self) -> List<(Owner, Small)> {
   @routes.filter(((owner, _)) => owner == 3 or owner < @names().size)
@@ -50,13 +50,16 @@ fn Case.bytes(self, row: Row) -> Int { row.mbps * @one_mbps() + (row.extra_bytes
 
 fn Case.start(self, slot: Int) -> Moment { Moment.from_seconds(1_793_491_200 + slot * @seconds) }
 
+fn Case.spelling(self, row: Row) -> Text {
+  plain = row.block.written(@scale)
+  if row.is_padded { plain.replace(":0", ":00") } else { plain }
+}
+
 fn Case.traffic_line(self, row: Row) -> Text {
   start = @start(row.slot)
   local = "{time.Timestamp.of(start - 3h)}".replace("Z", "-03:00")
   interval = if row.is_local_time { local } else { "{time.Timestamp.of(start)}" }
-  plain = row.block.written(@scale)
-  block = if row.is_padded { plain.replace(":0", ":00") } else { plain }
-  "{interval},{block},{@bytes(row)}\n"
+  "{interval},{@spelling(row)},{@bytes(row)}\n"
 }
 
 pub fn Case.files(self) -> List<(Text, Text)> {
@@ -66,7 +69,7 @@ pub fn Case.files(self) -> List<(Text, Text)> {
   }
 
   for (owner, block) in @advertised() {
-    routes.add("{all_names.get(owner) else "upstream"},{block.written(@scale)}\n")
+    routes.add("{owner_names[owner]},{block.written(@scale)}\n")
   }
 
   traffic = "interval,block,bytes\n" + @rows().map(row => @traffic_line(row)).join("")
@@ -94,7 +97,7 @@ fn Case.combinations(self) -> List<Combination> {
 }
 
 fn name_of(bought: Combination) -> Text {
-  if bought.is_empty() { "none" } else { bought.map(id => all_names[id]).join("+") }
+  if bought.is_empty() { "none" } else { bought.map(id => owner_names[id]).join("+") }
 }
 
 fn Case.total(self, rows: [Row]) -> Int { rows.sum(row => @bytes(row)) }
@@ -130,4 +133,121 @@ pub fn Case.ledger(self) -> Text {
   }
 
   ledger
+}
+
+// The least of an interval that's billed, if each offer takes any unsure row that it has a part of.
+fn Case.billed_at_best(self, rows: [Row], bought: Combination) -> Int {
+  reachable = bought.sum(id => {
+    own = rows.filter(row => row.block.links(@advertised(), bought).has(:offer(id)))
+    min(@total(own), @terms[id].capacity_mbps * @one_mbps())
+  })
+
+  unsure = rows.filter(row => row.block.links(@advertised(), bought).size > 1)
+  max(@total(rows) - reachable, @billed(rows, bought) - @total(unsure))
+}
+
+fn Case.billed(self, rows: [Row], bought: Combination) -> Int {
+  @total(rows) - @shares(rows, bought)[..@names().size].sum()
+}
+
+// Drops the busiest intervals that are free, and takes the busiest of the rest.
+fn Case.level(self, levels: [Int]) -> Int {
+  levels.sorted().reversed()[levels.size * (100 - @percentile) / 100]
+}
+
+// In centavos.
+fn Case.charge(self, level: Int) -> Int {
+  hundredths = i128(max(level, @commit * @one_mbps())) * @price / @one_mbps()
+  Int((hundredths + 50) / 100)
+}
+
+fn Case.mbps(self, bytes: Int, intervals: Int) -> Text {
+  hundredths = bytes * 100 / (intervals * @one_mbps())
+  decimal((hundredths + 5) / 10, 1)
+}
+
+data Bill { bought: Combination, level: Int, fees: Int, total: Int, total_at_best: Int }
+
+fn Case.bill(self, bought: Combination) -> Bill {
+  level = @level(@intervals().map(rows => @billed(rows, bought)))
+  best = @level(@intervals().map(rows => @billed_at_best(rows, bought)))
+  fees = bought.sum(id => Int(@terms[id].centavos))
+  Bill { bought, level, fees, total: fees + @charge(level), total_at_best: fees + @charge(best) }
+}
+
+// The summary's lines, with one space between columns.
+pub fn Case.summary(self) -> List<Text> {
+  bills = @combinations().map(bought => @bill(bought)).sorted_by(bill => bill.total)
+  busy = @intervals().filter(rows => @total(rows) >= @bill([]).level)
+  @period() + [""] + @costs(bills) + [""] + @peak(bills, busy) + [""] + @unsure_blocks(busy)
+}
+
+fn Case.period(self) -> List<Text> {
+  slots = @intervals().map(rows => Int(rows[0].slot))
+  (first, last) = (slots[0], slots[slots.size - 1])
+  starts = "{time.Timestamp.of(@start(first))} to {time.Timestamp.of(@start(last))}"
+  heading =
+    "{slots.size.with_noun("interval", "intervals")} of {@seconds} s, starting from {starts}"
+  skipped = last - first + 1 - slots.size
+  if skipped == 0 { return [heading] }
+  warning = "Warning: the file skips {skipped.with_noun("interval", "intervals")}"
+  [heading, "{warning}, which the estimates leave out. Is --interval-seconds right?"]
+}
+
+fn Case.costs(self, bills: [Bill]) -> List<Text> {
+  var lines: List<Text> = [
+    "Monthly cost in R$, cheapest first, with the upstream billed at percentile {@percentile}",
+    "offers billed Mbps upstream fees total sure saving at most",
+  ]
+
+  today = @bill([]).total
+  for bill in bills {
+    (saving, at_most) = (today - bill.total, today - bill.total_at_best)
+    amounts = [@charge(bill.level), bill.fees, bill.total, saving, at_most]
+    money = amounts.map(centavos => decimal(centavos, 2))
+    lines.push("{name_of(bill.bought)} {@mbps(bill.level, 1)} {money.join(" ")}")
+  }
+
+  lines
+}
+
+fn Case.peak(self, bills: [Bill], busy: [List<Row>]) -> List<Text> {
+  count = busy.size.with_noun("busiest interval", "busiest intervals")
+  var lines: List<Text> = [
+    "Peak traffic in Mbps, averaged over the {count}",
+    "offers {@share_names().join(" ")}",
+  ]
+
+  for bill in bills {
+    shares = busy.map(rows => @shares(rows, bill.bought))
+    rates = List.filled_by(@share_names().size, column => {
+      @mbps(shares.sum(interval => interval[column]), busy.size)
+    })
+
+    lines.push("{name_of(bill.bought)} {rates.join(" ")}")
+  }
+
+  lines
+}
+
+fn Case.unsure_blocks(self, busy: [List<Row>]) -> List<Text> {
+  var listed = List<(Int, Text)>()
+  for block, rows in @rows().group_by(row => row.block.written()) {
+    splits = @combinations().map(bought => rows[0].block.links(@advertised(), bought))
+    links = splits.filter(split => split.size > 1).flat_map(split => split)
+    if links.is_empty() { continue }
+
+    owners: List<Owner> = [0, 1, 2, 3]
+    names = owners.filter(owner => links.has(link_of(owner))).map(owner => owner_names[owner])
+    bytes = busy.sum(interval => @total(interval.filter(row => row.block.written() == block)))
+    listed.push((bytes, "{@spelling(rows[0])} {names.join(", ")} {@mbps(bytes, busy.size)}"))
+  }
+
+  if listed.is_empty() { return ["Every measured block can be assigned confidently."] }
+  headings: List<Text> = [
+    "Unsure blocks, which at least one combination splits between links",
+    "block may go to peak Mbps",
+  ]
+
+  headings + listed.sorted_by(((bytes, _)) => -bytes).map(((_, line)) => line)
 }
