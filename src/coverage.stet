@@ -2,7 +2,7 @@
 // and nobody knows which piece the traffic was in.
 import ./blocks { Address, Block, Span }
 import ./netip { Family }
-import ./routes { Combination, Link, Match, Route, best_match, is_most_specific }
+import ./routes { Combination, Link, Match, Route, best_match, is_most_specific, link_for }
 
 // For each piece of a block, the routes that match its addresses. Pieces that are alike are kept
 // once. This doesn't depend on what's bought, so every combination shares it.
@@ -20,8 +20,21 @@ pub type Coverage {
   claim @pieces.size == @blocks.size
   claim every at, block in @blocks { describes(@pieces[at], @routes, block.family, block.span) }
 
-// No address in the span is left out of the pieces.
+// No address in the span is left out of the pieces, and no piece is made up.
 spec fn describes(pieces: Pieces, routes: [Route], family: Family, span: Span) -> Bool {
+  opaque
+
+  is_complete(pieces, routes, family, span)
+    and every piece in pieces { occurs(piece, routes, family, span) }
+}
+
+spec fn occurs(piece: [Match], routes: [Route], family: Family, span: Span) -> Bool {
+  any address: Address {
+    span.has(address) and matches_at(routes, family, address) == piece
+  }
+}
+
+spec fn is_complete(pieces: Pieces, routes: [Route], family: Family, span: Span) -> Bool {
   every address: Address {
     if span.has(address) { pieces.has(matches_at(routes, family, address)) }
   }
@@ -39,6 +52,26 @@ pub fn Coverage.new(take routes: List<Route>, take blocks: List<Block>) -> Cover
 // `unsure` has each link that some part of the block goes to.
 pub type Destination = sure(Link) | unsure(List<Link>)
 
+// Whether some address of `blocks[at]` is routed to the link.
+pub spec fn Coverage.reaches(self, at: Int, link: Link, bought: Combination) -> Bool {
+  opaque
+
+  block = @blocks.get(at) else return false
+  any address: Address {
+    block.span.has(address) and link_for(@routes, bought, block.family, address) == link
+  }
+}
+
+// Whether all of its addresses are.
+pub spec fn Coverage.goes_wholly_to(self, at: Int, link: Link, bought: Combination) -> Bool {
+  opaque
+
+  block = @blocks.get(at) else return false
+  every address: Address {
+    if block.span.has(address) { link_for(@routes, bought, block.family, address) == link }
+  }
+}
+
 // Says where the traffic of `blocks[at]` goes.
 pub fn Coverage.destination(self, at: Size, bought: Combination) -> Destination {
   require at < @blocks.size
@@ -55,6 +88,13 @@ pub fn Coverage.destination(self, at: Size, bought: Combination) -> Destination 
     }
   }
 
+  // **A block is only unsure if it's really split,** and then between just the links that are
+  // named.
+  claim every link: Link { (result == :sure(link)) == @goes_wholly_to(at, link, bought) }
+  claim if result is :unsure(links) {
+    links.size > 1 and every link: Link { links.count_of(link) == Int(@reaches(at, link, bought)) }
+  }
+
   // **Partial cover is never sure.** The offer is bought, and advertises every address.
   claim if result is :sure(:offer(id)) {
     bought.has(id) and every address: Address {
@@ -67,33 +107,39 @@ pub fn Coverage.destination(self, at: Size, bought: Combination) -> Destination 
   }
 
   links = winners(@pieces[at], bought)
+  spec block = @blocks[at]
   prove every address: Address {
-    if @blocks[at].span.has(address) {
-      any link in links {
-        is_most_specific(link, @routes, bought, @blocks[at].family, address)
-      }
-    }
+    if block.span.has(address) { links.has(link_for(@routes, bought, block.family, address)) }
   } by {
-    best_is_most_specific(@routes, bought, @blocks[at].family, address)
+    best_match_is_real(@routes, bought, block.family, address)
   }
 
+  prove every piece in @pieces[at] { @reaches(at, best_match(piece, bought).link, bought) } by {
+    prove every address: Address {
+      if block.span.has(address) and matches_at(@routes, block.family, address) == piece {
+        @reaches(at, best_match(piece, bought).link, bought)
+      }
+    } by {
+      best_match_is_real(@routes, bought, block.family, address)
+    }
+  }
+
+  prove every link: Link { links.has(link) == @reaches(at, link, bought) }
+  prove links.has(link_for(@routes, bought, block.family, block.span.first))
+  prove @reaches(at, links[0], bought)
+  prove if links.size > 1 { links[0] != links[1] and @reaches(at, links[1], bought) }
   if links is [link] { :sure(link) } else { :unsure(links) }
 }
 
-proof fn best_is_most_specific(
+proof fn best_match_is_real(
   routes: [Route],
   bought: Combination,
   family: Family,
   address: Address,
 ) {
   require routes.size <= 1 << 48, bought.size <= 1 << 48
-  claim is_most_specific(
-    best_match(matches_at(routes, family, address), bought).link,
-    routes,
-    bought,
-    family,
-    address,
-  )
+  claim best_match(matches_at(routes, family, address), bought).link
+    == link_for(routes, bought, family, address)
 
   prove every route in routes {
     if route.has(family, address) { matches_at(routes, family, address).has(route.as_match()) }
@@ -102,6 +148,11 @@ proof fn best_is_most_specific(
 
 fn winners(pieces: Pieces, bought: Combination) -> List<Link> {
   claim every piece in pieces { result.has(best_match(piece, bought).link) }
+  claim every link in result {
+    any piece in pieces { best_match(piece, bought).link == link }
+  }
+
+  claim every link: Link { result.count_of(link) <= 1 }
 
   var links = List<Link>()
   for piece in pieces { links.push_unique(best_match(piece, bought).link) }
@@ -156,10 +207,16 @@ fn overlapping(routes: [Route], span: Span) -> List<Route> {
 // Halves the span until no route starts or ends inside it, which takes at most 128 levels.
 fn add_pieces(edit pieces: Pieces, routes: [Route], family: Family, span: Span) {
   claim every piece in old pieces { pieces.has(piece) }
-  claim describes(pieces, routes, family, span)
+  claim is_complete(pieces, routes, family, span)
+  claim every piece in pieces {
+    (old pieces).has(piece) or occurs(piece, routes, family, span)
+  }
 
   if routes.all(route => route.block.family != family or route.block.span.contains(span)) {
-    pieces.add(routes.filter(route => route.block.family == family).map(route => route.as_match()))
+    matches = routes.filter(route => route.block.family == family).map(route => route.as_match())
+    prove matches == matches_at(routes, family, span.first)
+    prove occurs(matches, routes, family, span)
+    pieces.add(matches)
     return
   }
 

@@ -19,6 +19,8 @@ pub data Match { link: Link, length: PrefixLength }
 pub fn Route.as_match(self) -> Match { Match { link: @link, length: @block.length } }
 
 pub fn Link.is_up(self, bought: Combination) -> Bool {
+  claim result == not (self is :offer(id) and not bought.has(id))
+
   match self {
     :offer(id) => bought.has(id)
     :upstream => true
@@ -54,6 +56,51 @@ pub fn best_match(matches: [Match], bought: Combination) -> Match {
 
 pub spec fn Route.has(self, family: Family, address: Address) -> Bool {
   @block.family == family and @block.span.first <= address <= @block.span.last
+}
+
+// The link that an address's traffic really takes, which the estimates are judged against.
+pub spec fn link_for(
+  routes: [Route],
+  bought: Combination,
+  family: Family,
+  address: Address,
+) -> Link {
+  opaque
+
+  claim is_most_specific(result, routes, bought, family, address)
+
+  if route_for(routes, bought, family, address) is some(route) { route.link } else { :upstream }
+}
+
+pub spec fn route_for(
+  routes: [Route],
+  bought: Combination,
+  family: Family,
+  address: Address,
+) -> Route? {
+  opaque
+
+  claim if result is some(own) {
+    routes.has(own) and own.link.is_up(bought) and own.has(family, address)
+  }
+
+  claim every rival in routes {
+    if rival.link.is_up(bought) and rival.has(family, address) {
+      result is some(own) and not rival.is_preferred_to(own)
+    }
+  }
+
+  last = try routes.last()
+  earlier = route_for(routes[..routes.size - 1], bought, family, address)
+  if not (last.link.is_up(bought) and last.has(family, address)) { return earlier }
+  if earlier is some(route) and route.is_preferred_to(last) { route } else { last }
+}
+
+// A tie goes to the offer that's listed first, and the upstream comes last.
+pub spec fn Route.is_preferred_to(self, other: Route) -> Bool {
+  if @block.length != other.block.length { return @block.length > other.block.length }
+  :offer(id) = @link else return false
+  if other.link is :offer(other_id) { id < other_id } else { true }
 }
 
 // Whether `link` is up and advertises the address, and no link that's up does so more specifically.
