@@ -2,7 +2,7 @@
 // and nobody knows which piece the traffic was in.
 import ./blocks { Address, Block, Span }
 import ./netip { Family }
-import ./routes { Combination, Link, Match, Route, best_match, is_most_specific, link_for }
+import ./routes { Combination, Link, Match, OfferId, Route, best_match, is_most_specific, link_for }
 
 // For each piece of a block, the routes that match its addresses. Pieces that are alike are kept
 // once. This doesn't depend on what's bought, so every combination shares it.
@@ -72,6 +72,26 @@ pub spec fn Coverage.goes_wholly_to(self, at: Int, link: Link, bought: Combinati
   }
 }
 
+// Whether the offer advertises all of its addresses, whoever wins them.
+pub spec fn Coverage.is_covered_by(self, at: Int, id: OfferId) -> Bool {
+  opaque
+
+  block = @blocks.get(at) else return false
+  every address: Address {
+    if block.span.has(address) {
+      any route in @routes {
+        route.link == :offer(id) and route.has(block.family, address)
+      }
+    }
+  }
+}
+
+pub spec fn Coverage.is_split(self, at: Int, bought: Combination) -> Bool {
+  opaque
+
+  every link: Link { not @goes_wholly_to(at, link, bought) }
+}
+
 // Says where the traffic of `blocks[at]` goes.
 pub fn Coverage.destination(self, at: Size, bought: Combination) -> Destination {
   require at < @blocks.size
@@ -91,20 +111,13 @@ pub fn Coverage.destination(self, at: Size, bought: Combination) -> Destination 
   // **A block is only unsure if it's really split,** and then between just the links that are
   // named.
   claim every link: Link { (result == :sure(link)) == @goes_wholly_to(at, link, bought) }
+  claim (result is :unsure(_)) == @is_split(at, bought)
   claim if result is :unsure(links) {
     links.size > 1 and every link: Link { links.count_of(link) == Int(@reaches(at, link, bought)) }
   }
 
   // **Partial cover is never sure.** The offer is bought, and advertises every address.
-  claim if result is :sure(:offer(id)) {
-    bought.has(id) and every address: Address {
-      if @blocks[at].span.has(address) {
-        any route in @routes {
-          route.link == :offer(id) and route.has(@blocks[at].family, address)
-        }
-      }
-    }
-  }
+  claim if result is :sure(:offer(id)) { bought.has(id) and @is_covered_by(at, id) }
 
   links = winners(@pieces[at], bought)
   spec block = @blocks[at]

@@ -58,6 +58,11 @@ pub fn Interval.reroute(self, destinations: [Destination], capacities: [ByteCoun
     carried == min(capacities[id], sure_bytes(@samples, destinations, id))
   }
 
+  claim result.upstream
+    == bytes_in(@samples, block => destinations.get(block) is some(:sure(:upstream)))
+  claim result.unsure == bytes_in(@samples, block => destinations.get(block) is some(:unsure(_)))
+  claim every sample in @samples { sample.block < destinations.size }
+
   claim every carried in result.carried { carried >= 0 }
   claim result.upstream >= 0 and result.overflow >= 0 and 0 <= result.movable <= result.unsure
 
@@ -96,9 +101,11 @@ pub fn Interval.reroute(self, destinations: [Destination], capacities: [ByteCoun
   Loads { carried, upstream, overflow, unsure, movable }
 }
 
+// The bytes in the measured blocks that pass the test.
+pub spec fn bytes_in(samples: [Sample], passes: fn(Size) -> Bool) -> Int {
+  samples.sum(sample => if passes(sample.block) { sample.bytes } else { 0 })
+}
+
 pub spec fn sure_bytes(samples: [Sample], destinations: [Destination], offer: Int) -> Int {
-  samples.sum(sample => {
-    is_own = destinations.get(sample.block) is some(:sure(:offer(id))) and id == offer
-    if is_own { sample.bytes } else { 0 }
-  })
+  bytes_in(samples, block => destinations.get(block) is some(:sure(:offer(id))) and id == offer)
 }

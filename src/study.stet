@@ -2,7 +2,7 @@
 import cores
 import ./billing { Contract, Money }
 import ./coverage { Coverage }
-import ./loads { ByteCount, Interval, Loads, other_parts }
+import ./loads { ByteCount, Interval, Loads, bytes_in, other_parts }
 import ./routes { Combination, Link }
 
 // `capacity` is for one interval.
@@ -26,6 +26,12 @@ pub fn Study.name_of(self, bought: Combination) -> Text {
   if bought.is_empty() { "none" } else { bought.map(id => @offers[id].name).join("+") }
 }
 
+pub spec fn Study.bytes_won_by(self, link: Link, at: Int, bought: Combination) -> Int {
+  require 0 <= at < @intervals.size
+
+  bytes_in(@intervals[at].samples, block => @coverage.goes_wholly_to(block, link, bought))
+}
+
 pub fn Study.reroute(self, bought: Combination) -> List<Loads> {
   // **In every interval, the traffic adds up exactly to what was measured.**
   claim result.size == @intervals.size
@@ -38,6 +44,26 @@ pub fn Study.reroute(self, bought: Combination) -> List<Loads> {
     loads.carried.size == @offers.size and every id, carried in loads.carried {
       0 <= carried <= if bought.has(id) { @offers[id].capacity } else { 0 }
     }
+  }
+
+  // **An offer carries the blocks in which it wins every address,** as far as they fit.
+  claim every at, loads in result {
+    every id, carried in loads.carried {
+      carried == min(@offers[id].capacity, @bytes_won_by(:offer(id), at, bought))
+    }
+  }
+
+  // **It carries nothing from a block that it only partly covers.**
+  claim every at, loads in result {
+    every id, carried in loads.carried {
+      carried <= bytes_in(@intervals[at].samples, block => @coverage.is_covered_by(block, id))
+    }
+  }
+
+  claim every at, loads in result {
+    loads.upstream == @bytes_won_by(:upstream, at, bought)
+      and loads.unsure
+        == bytes_in(@intervals[at].samples, block => @coverage.is_split(block, bought))
   }
 
   destinations = List.filled_by(@coverage.blocks.size, at => @coverage.destination(at, bought))
