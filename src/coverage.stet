@@ -92,6 +92,18 @@ pub spec fn Coverage.is_split(self, at: Int, bought: Combination) -> Bool {
   every link: Link { not @goes_wholly_to(at, link, bought) }
 }
 
+pub spec fn Coverage.goes_to(self, at: Int, destination: Destination, bought: Combination) -> Bool {
+  opaque
+
+  match destination {
+    :sure(sole) => not @is_split(at, bought)
+      and every link: Link { @goes_wholly_to(at, link, bought) == (link == sole) }
+    :unsure(links) => @is_split(at, bought)
+      and links.size > 1
+      and every link: Link { links.count_of(link) == Int(@reaches(at, link, bought)) }
+  }
+}
+
 // Says where the traffic of `blocks[at]` goes.
 pub fn Coverage.destination(self, at: Size, bought: Combination) -> Destination {
   require at < @blocks.size
@@ -110,11 +122,7 @@ pub fn Coverage.destination(self, at: Size, bought: Combination) -> Destination 
 
   // **A block is only unsure if it's really split,** and then between just the links that are
   // named.
-  claim every link: Link { (result == :sure(link)) == @goes_wholly_to(at, link, bought) }
-  claim (result is :unsure(_)) == @is_split(at, bought)
-  claim if result is :unsure(links) {
-    links.size > 1 and every link: Link { links.count_of(link) == Int(@reaches(at, link, bought)) }
-  }
+  claim @goes_to(at, result, bought)
 
   // **Partial cover is never sure.** The offer is bought, and advertises every address.
   claim if result is :sure(:offer(id)) { bought.has(id) and @is_covered_by(at, id) }

@@ -1,5 +1,6 @@
 // Shares out one interval's traffic among the links.
 import ./coverage { Destination }
+import ./routes { OfferId }
 
 pub type ByteCount = Int where it >= 0
 
@@ -63,6 +64,11 @@ pub fn Interval.reroute(self, destinations: [Destination], capacities: [ByteCoun
   claim result.unsure == bytes_in(@samples, block => destinations.get(block) is some(:unsure(_)))
   claim every sample in @samples { sample.block < destinations.size }
 
+  // At best, each offer fills its spare room with the unsure traffic that it may get.
+  claim result.movable == min(result.unsure, range_list(0, capacities.size).sum(id => {
+    min(possible_bytes(@samples, destinations, id), capacities[id] - result.carried[id])
+  }))
+
   claim every carried in result.carried { carried >= 0 }
   claim result.upstream >= 0 and result.overflow >= 0 and 0 <= result.movable <= result.unsure
 
@@ -74,14 +80,21 @@ pub fn Interval.reroute(self, destinations: [Destination], capacities: [ByteCoun
       bytes >= 0 and bytes == sure_bytes(@samples[..at], destinations, id)
     }
 
-    invariant every bytes in possible { bytes >= 0 }
+    invariant every id, bytes in possible {
+      bytes >= 0 and bytes == possible_bytes(@samples[..at], destinations, id)
+    }
 
     match destinations[sample.block] {
       :sure(:offer(id)) => sure[id] += sample.bytes
       :sure(:upstream) => upstream += sample.bytes
       :unsure(links) => {
         unsure += sample.bytes
-        for link in links {
+        spec before = possible
+        for done, link in links {
+          invariant possible.size == before.size and every id, bytes in possible {
+            bytes == before[id] + links[..done].count_of(:offer(id)) * sample.bytes
+          }
+
           if link is :offer(id) { possible[id] += sample.bytes }
         }
       }
@@ -91,6 +104,9 @@ pub fn Interval.reroute(self, destinations: [Destination], capacities: [ByteCoun
   var carried = List<Int>(), overflow = 0, movable = 0
   for id, capacity in capacities {
     invariant carried.size == id and carried.sum() + overflow == sure[..id].sum()
+    invariant movable == min(unsure, range_list(0, id).sum(done => {
+      min(possible[done], capacities[done] - min(capacities[done], sure[done]))
+    }))
 
     fitting = min(capacity, sure[id])
     carried.push(fitting)
@@ -108,4 +124,14 @@ pub spec fn bytes_in(samples: [Sample], passes: fn(Size) -> Bool) -> Int {
 
 pub spec fn sure_bytes(samples: [Sample], destinations: [Destination], offer: Int) -> Int {
   bytes_in(samples, block => destinations.get(block) is some(:sure(:offer(id))) and id == offer)
+}
+
+pub spec fn possible_bytes(samples: [Sample], destinations: [Destination], offer: OfferId) -> Int {
+  samples.sum(sample => {
+    if destinations.get(sample.block) is some(:unsure(links)) {
+      links.count_of(:offer(offer)) * sample.bytes
+    } else {
+      0
+    }
+  })
 }

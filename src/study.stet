@@ -1,9 +1,12 @@
 // Prices each combination of offers.
+part proofs/study
+
 import cores
 import ./billing { Contract, Money }
-import ./coverage { Coverage }
-import ./loads { ByteCount, Interval, Loads, bytes_in, other_parts }
-import ./routes { Combination, Link }
+import ./coverage { Coverage, Destination }
+import ./loads { ByteCount, Interval, Loads, bytes_in, other_parts, possible_bytes, sure_bytes }
+import ./real_traffic { RealRow, could_be_interval, upstream_bytes }
+import ./routes { Combination, Link, OfferId, link_for }
 
 // `capacity` is for one interval.
 pub data Offer { name: Text, monthly_price: Money, capacity: ByteCount }
@@ -32,6 +35,35 @@ pub spec fn Study.bytes_won_by(self, link: Link, at: Int, bought: Combination) -
   bytes_in(@intervals[at].samples, block => @coverage.goes_wholly_to(block, link, bought))
 }
 
+// The bytes in the split blocks that the link has a part of.
+pub spec fn Study.bytes_shared_by(self, link: Link, at: Int, bought: Combination) -> Int {
+  require 0 <= at < @intervals.size
+
+  bytes_in(
+    @intervals[at].samples,
+    block => @coverage.is_split(block, bought) and @coverage.reaches(block, link, bought),
+  )
+}
+
+// Says what each figure of `intervals[at]` has to be, given where each address is routed.
+pub spec fn Study.is_shared_out(self, loads: Loads, at: Int, bought: Combination) -> Bool {
+  opaque
+
+  interval = @intervals.get(at) else return false
+  if loads.carried.size != @offers.size { return false }
+  usable_room = range_list(0, @offers.size).sum(id => {
+    min(@bytes_shared_by(:offer(id), at, bought), @offers[id].capacity - loads.carried[id])
+  })
+
+  loads.upstream == @bytes_won_by(:upstream, at, bought)
+    and loads.unsure == bytes_in(interval.samples, block => @coverage.is_split(block, bought))
+    and loads.overflow == interval.total - loads.carried.sum() - loads.upstream - loads.unsure
+    and loads.movable == min(loads.unsure, usable_room)
+    and every id, carried in loads.carried {
+      carried == min(@offers[id].capacity, @bytes_won_by(:offer(id), at, bought))
+    }
+}
+
 pub fn Study.reroute(self, bought: Combination) -> List<Loads> {
   // **In every interval, the traffic adds up exactly to what was measured.**
   claim result.size == @intervals.size
@@ -47,11 +79,7 @@ pub fn Study.reroute(self, bought: Combination) -> List<Loads> {
   }
 
   // **An offer carries the blocks in which it wins every address,** as far as they fit.
-  claim every at, loads in result {
-    every id, carried in loads.carried {
-      carried == min(@offers[id].capacity, @bytes_won_by(:offer(id), at, bought))
-    }
-  }
+  claim every at, loads in result { @is_shared_out(loads, at, bought) }
 
   // **It carries nothing from a block that it only partly covers.**
   claim every at, loads in result {
@@ -60,15 +88,33 @@ pub fn Study.reroute(self, bought: Combination) -> List<Loads> {
     }
   }
 
-  claim every at, loads in result {
-    loads.upstream == @bytes_won_by(:upstream, at, bought)
-      and loads.unsure
-        == bytes_in(@intervals[at].samples, block => @coverage.is_split(block, bought))
-  }
-
   destinations = List.filled_by(@coverage.blocks.size, at => @coverage.destination(at, bought))
   capacities = @offers.map(offer => offer.capacity)
-  @intervals.map(interval => interval.reroute(destinations, capacities))
+  month = @intervals.map(interval => interval.reroute(destinations, capacities))
+  prove every at, destination in destinations { @coverage.goes_to(at, destination, bought) }
+  prove every at, loads in month { @is_shared_out(loads, at, bought) } by {
+    samples = @intervals[at].samples
+    prove every sample in samples { sample.block < destinations.size }
+    prove every id in 0..@offers.size {
+      sure_bytes(samples, destinations, id) == @bytes_won_by(:offer(id), at, bought)
+        and possible_bytes(samples, destinations, id) == @bytes_shared_by(:offer(id), at, bought)
+    } by {
+      sums_follow_routes(self, destinations, at, id, bought)
+    }
+
+    sums_follow_routes(self, destinations, at, 0, bought)
+  }
+
+  prove every at, loads in month {
+    every id, carried in loads.carried {
+      (bought.has(id) or carried == 0)
+        and carried <= bytes_in(@intervals[at].samples, block => @coverage.is_covered_by(block, id))
+    }
+  } by {
+    won_is_covered(self, at, id, bought)
+  }
+
+  month
 }
 
 // The positions of the intervals that are at or above the level that's billed with no offers.

@@ -1,0 +1,131 @@
+// Why the real traffic and its cost are between the two estimates.
+part of real_traffic
+
+// What an offer really gets from the blocks that are split.
+spec fn gained(rows: [RealRow], id: Int, coverage: Coverage, bought: Combination) -> Int {
+  rows.sum(row => if coverage.is_split(row.sample.block, bought) {
+    row.bytes_to(id, coverage, bought)
+  } else {
+    0
+  })
+}
+
+spec fn follows_its_block(
+  row: RealRow,
+  id: OfferId,
+  coverage: Coverage,
+  bought: Combination,
+) -> Bool {
+  (block, bytes) = (row.sample.block, row.bytes_to(id, coverage, bought))
+  if coverage.is_split(block, bought) {
+    not coverage.goes_wholly_to(block, :offer(id), bought)
+      and 0
+        <= bytes
+        <= if coverage.reaches(block, :offer(id), bought) { row.sample.bytes } else { 0 }
+  } else {
+    bytes == if coverage.goes_wholly_to(block, :offer(id), bought) { row.sample.bytes } else { 0 }
+  }
+}
+
+proof fn row_follows_its_block(row: RealRow, id: OfferId, coverage: Coverage, bought: Combination) {
+  require row.is_possible(coverage)
+  claim follows_its_block(row, id, coverage, bought)
+}
+
+proof fn offer_gets_its_blocks(
+  rows: [RealRow],
+  id: OfferId,
+  study: Study,
+  at: Int,
+  bought: Combination,
+) {
+  require could_be_interval(rows, study, at)
+
+  spec gain = gained(rows, id, study.coverage, bought)
+  claim rows.sum(row => row.bytes_to(id, study.coverage, bought))
+    == study.bytes_won_by(:offer(id), at, bought) + gain
+  claim 0 <= gain <= study.bytes_shared_by(:offer(id), at, bought)
+
+  coverage = study.coverage
+  prove every row in rows { follows_its_block(row, id, coverage, bought) } by {
+    row_follows_its_block(row, id, coverage, bought)
+  }
+}
+
+proof fn no_flow_goes_twice(row: RealRow, offers: Size, coverage: Coverage, bought: Combination) {
+  require row.is_possible(coverage)
+  claim range_list(0, offers).sum(id => row.bytes_to(id, coverage, bought)) <= row.sample.bytes
+
+  family = coverage.blocks[row.sample.block].family
+  prove every count in 0..=offers {
+    range_list(0, count).sum(id => row.bytes_to(id, coverage, bought)) == row.flows.sum(flow => {
+      link = link_for(coverage.routes, bought, family, flow.address)
+      if link is :offer(id) and id < count { flow.bytes } else { 0 }
+    })
+  }
+}
+
+proof fn gains_are_unsure_bytes(
+  rows: [RealRow],
+  offers: Size,
+  coverage: Coverage,
+  bought: Combination,
+) {
+  require every row in rows { row.is_possible(coverage) }
+  claim range_list(0, offers).sum(id => gained(rows, id, coverage, bought))
+    <= rows.sum(row => if coverage.is_split(row.sample.block, bought) {
+      row.sample.bytes
+    } else {
+      0
+    })
+
+  last = rows.last() else return
+  gains_are_unsure_bytes(rows[..rows.size - 1], offers, coverage, bought)
+  no_flow_goes_twice(last, offers, coverage, bought)
+}
+
+pub proof fn upstream_bytes_are_bounded(
+  rows: [RealRow],
+  loads: Loads,
+  study: Study,
+  at: Int,
+  bought: Combination,
+) {
+  require could_be_interval(rows, study, at), study.is_shared_out(loads, at, bought)
+
+  spec billed = loads.upstream + loads.overflow + loads.unsure
+  claim billed - loads.movable <= upstream_bytes(rows, study, bought) <= billed
+
+  (ids, coverage) = (range_list(0, study.offers.size), study.coverage)
+  prove every id in ids {
+    more = extra(rows, id, study, at, bought)
+    really_carried(rows, id, study, bought) == loads.carried[id] + more
+      and 0 <= more <= gained(rows, id, coverage, bought)
+      and more <= min(
+        study.bytes_shared_by(:offer(id), at, bought),
+        study.offers[id].capacity - loads.carried[id],
+      )
+  } by {
+    offer_gets_its_blocks(rows, id, study, at, bought)
+  }
+
+  all_extra = ids.sum(id => extra(rows, id, study, at, bought))
+  prove ids.sum(id => loads.carried[id]) == loads.carried.sum()
+  prove ids.sum(id => really_carried(rows, id, study, bought)) == loads.carried.sum() + all_extra
+  prove rows.sum(row => row.sample.bytes) == study.intervals[at].total
+  prove upstream_bytes(rows, study, bought) == billed - all_extra
+  prove 0 <= all_extra <= ids.sum(id => gained(rows, id, coverage, bought))
+  gains_are_unsure_bytes(rows, study.offers.size, coverage, bought)
+  prove all_extra <= loads.unsure
+  prove all_extra <= loads.movable
+}
+
+// What an offer really carries beyond what's sure.
+spec fn extra(rows: [RealRow], id: Int, study: Study, at: Int, bought: Combination) -> Int {
+  opaque
+
+  require 0 <= at < study.intervals.size, 0 <= id < study.offers.size
+
+  really_carried(rows, id, study, bought)
+    - min(study.offers[id].capacity, study.bytes_won_by(:offer(id), at, bought))
+}

@@ -1,0 +1,56 @@
+// What a combination would really cost, if the address of every byte were known. Only proofs use
+// this.
+part proofs/real_traffic
+
+import ./blocks { Address }
+import ./coverage { Coverage }
+import ./loads { ByteCount, Loads, Sample, bytes_in }
+import ./routes { Combination, OfferId, link_for }
+import ./study { Study }
+
+pub data Flow { address: Address, bytes: ByteCount }
+
+// A measured row, and where its bytes really were.
+pub data RealRow { sample: Sample, flows: List<Flow> }
+
+// The rows of each interval.
+pub type RealMonth = List<List<RealRow>>
+
+// A row's bytes can be spread in any way over the addresses of its block.
+pub spec fn RealRow.is_possible(self, coverage: Coverage) -> Bool {
+  block = coverage.blocks.get(@sample.block) else return false
+  @flows.sum(flow => flow.bytes) == @sample.bytes
+    and every flow in @flows { block.span.has(flow.address) }
+}
+
+pub spec fn RealRow.bytes_to(self, offer: Int, coverage: Coverage, bought: Combination) -> Int {
+  opaque
+
+  block = coverage.blocks.get(@sample.block) else return 0
+  @flows.sum(flow => {
+    link = link_for(coverage.routes, bought, block.family, flow.address)
+    if link is :offer(id) and id == offer { flow.bytes } else { 0 }
+  })
+}
+
+pub spec fn could_be_interval(rows: [RealRow], study: Study, at: Int) -> Bool {
+  interval = study.intervals.get(at) else return false
+  rows.map(row => row.sample) == interval.samples
+    and every row in rows { row.is_possible(study.coverage) }
+}
+
+// An offer takes what's routed to it until it's full.
+pub spec fn really_carried(rows: [RealRow], id: Int, study: Study, bought: Combination) -> Int {
+  opaque
+
+  offer = study.offers.get(id) else return 0
+  min(offer.capacity, rows.sum(row => row.bytes_to(id, study.coverage, bought)))
+}
+
+// The upstream gets the rest.
+pub spec fn upstream_bytes(rows: [RealRow], study: Study, bought: Combination) -> Int {
+  opaque
+
+  carried = range_list(0, study.offers.size).sum(id => really_carried(rows, id, study, bought))
+  rows.sum(row => row.sample.bytes) - carried
+}
