@@ -39,6 +39,8 @@ pub fn Loads.parts(self) -> List<Int> { @carried + [@upstream, @overflow, @unsur
 // The names of the parts that follow the offers'.
 pub const other_parts: List<Text> = ["upstream", "overflow", "unsure"]
 
+pub spec fn Loads.left_over(self) -> Int { @upstream + @overflow + @unsure }
+
 // Whatever an offer doesn't surely carry is billed by the upstream.
 pub fn Loads.billed(self) -> Int {
   claim result == @parts().sum() - @carried.sum()

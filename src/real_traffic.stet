@@ -2,6 +2,7 @@
 // this.
 part proofs/real_traffic
 
+import ./billing { less_never_costs_more }
 import ./blocks { Address }
 import ./coverage { Coverage }
 import ./loads { ByteCount, Loads, Sample, bytes_in }
@@ -53,4 +54,21 @@ pub spec fn upstream_bytes(rows: [RealRow], study: Study, bought: Combination) -
 
   carried = range_list(0, study.offers.size).sum(id => really_carried(rows, id, study, bought))
   rows.sum(row => row.sample.bytes) - carried
+}
+
+// Whether the real cost is in this range of centavos, wherever the traffic is inside its blocks.
+pub spec fn costs_between(low: Int, high: Int, study: Study, bought: Combination) -> Bool {
+  opaque
+
+  every month: RealMonth, level: Int {
+    if could_bill_at(level, month, study, bought) {
+      low <= study.fee_centavos(bought) + study.contract.centavos_for(level) <= high
+    }
+  }
+}
+
+pub spec fn could_bill_at(level: Int, month: RealMonth, study: Study, bought: Combination) -> Bool {
+  month.size == study.intervals.size
+    and study.contract.bills_at(level, month.map(rows => upstream_bytes(rows, study, bought)))
+    and every at, rows in month { could_be_interval(rows, study, at) }
 }

@@ -5,7 +5,7 @@ import cores
 import ./billing { Contract, Money }
 import ./coverage { Coverage, Destination }
 import ./loads { ByteCount, Interval, Loads, bytes_in, other_parts, possible_bytes, sure_bytes }
-import ./real_traffic { RealRow, could_be_interval, upstream_bytes }
+import ./real_traffic { cost_is_bounded, costs_between }
 import ./routes { Combination, Link, OfferId, link_for }
 
 // `capacity` is for one interval.
@@ -137,13 +137,31 @@ pub data Estimate {
   busy_parts: List<i128>,  // each of `Loads.parts`, added up over the busy intervals
 }
 
+pub spec fn Study.fee_centavos(self, bought: Combination) -> Int {
+  bought.sum(id => if @offers.get(id) is some(offer) { offer.monthly_price.units } else { 0 })
+}
+
 fn Study.estimate(self, bought: Combination, busy: [Size]) -> Estimate {
+  claim if succeeds {
+    result.bought == bought
+      and result.fees.units == @fee_centavos(bought)
+      and result.cost.units == result.fees.units + @contract.centavos_for(result.billed_level)
+  }
+
+  claim if succeeds {
+    costs_between(result.cost_at_best.units, result.cost.units, self, bought)
+  }
+
   month = @reroute(bought)
   fees = billing.total(bought.map(id => @offers[id].monthly_price))
 
   // The percentile is taken afresh, since an offer can move the upstream's busy hours.
   billed_level = @contract.busy_level(month.map(loads => loads.billed()))
   best_level = @contract.busy_level(month.map(loads => loads.billed_at_best()))
+  prove month.map(loads => loads.billed()) == month.map(loads => loads.left_over())
+  prove month.map(loads => loads.billed_at_best())
+    == month.map(loads => loads.left_over() - loads.movable)
+  proof cost_is_bounded(self, bought, month, best_level, billed_level)
 
   var busy_parts = List.filled(@offers.size + other_parts.size, i128(0))
   for at in busy {
@@ -162,6 +180,18 @@ fn Study.estimate(self, bought: Combination, busy: [Size]) -> Estimate {
 
 // The cheapest comes first, and a tie goes to the one with fewer offers.
 pub fn Study.estimates(self) -> List<Estimate> {
+  // **Wherever the traffic really is, the month costs no more than is shown,** nor less than at
+  // best.
+  claim if succeeds {
+    every estimate in result {
+      costs_between(estimate.cost_at_best.units, estimate.cost.units, self, estimate.bought)
+    }
+  }
+
+  claim if succeeds {
+    every at in 1..result.size { result[at - 1].cost <= result[at].cost }
+  }
+
   busy = @busy_intervals()
   estimates = cores.map(@combinations(), bought => @estimate(bought, busy))
   estimates.sorted_by(estimate => estimate.cost)

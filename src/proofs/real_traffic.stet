@@ -84,7 +84,7 @@ proof fn gains_are_unsure_bytes(
   no_flow_goes_twice(last, offers, coverage, bought)
 }
 
-pub proof fn upstream_bytes_are_bounded(
+proof fn upstream_bytes_are_bounded(
   rows: [RealRow],
   loads: Loads,
   study: Study,
@@ -93,7 +93,7 @@ pub proof fn upstream_bytes_are_bounded(
 ) {
   require could_be_interval(rows, study, at), study.is_shared_out(loads, at, bought)
 
-  spec billed = loads.upstream + loads.overflow + loads.unsure
+  spec billed = loads.left_over()
   claim billed - loads.movable <= upstream_bytes(rows, study, bought) <= billed
 
   (ids, coverage) = (range_list(0, study.offers.size), study.coverage)
@@ -128,4 +128,42 @@ spec fn extra(rows: [RealRow], id: Int, study: Study, at: Int, bought: Combinati
 
   really_carried(rows, id, study, bought)
     - min(study.offers[id].capacity, study.bytes_won_by(:offer(id), at, bought))
+}
+
+pub proof fn cost_is_bounded(
+  study: Study,
+  bought: Combination,
+  estimated: [Loads],
+  low: Int,
+  high: Int,
+) {
+  require estimated.size == study.intervals.size
+  require every at, loads in estimated { study.is_shared_out(loads, at, bought) }
+  require study.contract.bills_at(low, estimated.map(loads => loads.left_over() - loads.movable))
+  require study.contract.bills_at(high, estimated.map(loads => loads.left_over()))
+
+  spec fees = study.fee_centavos(bought)
+  spec contract = study.contract
+  claim costs_between(
+    fees + contract.centavos_for(low),
+    fees + contract.centavos_for(high),
+    study,
+    bought,
+  )
+
+  least = estimated.map(loads => loads.left_over() - loads.movable)
+  most = estimated.map(loads => loads.left_over())
+  prove every month: RealMonth, level: Int {
+    if could_bill_at(level, month, study, bought) {
+      contract.centavos_for(low) <= contract.centavos_for(level) <= contract.centavos_for(high)
+    }
+  } by {
+    real = month.map(rows => upstream_bytes(rows, study, bought))
+    prove every at in 0..month.size { least[at] <= real[at] <= most[at] } by {
+      upstream_bytes_are_bounded(month[at], estimated[at], study, at, bought)
+    }
+
+    less_never_costs_more(contract, least, low, real, level)
+    less_never_costs_more(contract, real, level, most, high)
+  }
 }
