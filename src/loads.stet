@@ -36,6 +36,9 @@ pub data Loads {
 
 pub fn Loads.parts(self) -> List<Int> { @carried + [@upstream, @overflow, @unsure] }
 
+// The same for claims, which can't call code that builds a list from inside a sum.
+pub spec fn Loads.exact_parts(self) -> [Int] { @carried + [@upstream, @overflow, @unsure] }
+
 // The names of the parts that follow the offers'.
 pub const other_parts: List<Text> = ["upstream", "overflow", "unsure"]
 

@@ -119,9 +119,14 @@ pub fn Study.reroute(self, bought: Combination) -> List<Loads> {
 
 // The positions of the intervals that are at or above the level that's billed with no offers.
 pub fn Study.busy_intervals(self) -> List<Size> {
+  spec billed = @contract.busy_level(@intervals.map(interval => Int(interval.total)))
+  claim result == range_list(0, @intervals.size).filter(at => @intervals[at].total >= billed)
+
   level = @contract.busy_level(@intervals.map(interval => Int(interval.total)))
   var busy = List<Size>()
   for at, interval in @intervals {
+    invariant busy == range_list(0, at).filter(done => @intervals[done].total >= level)
+
     if interval.total >= level { busy.push(at) }
   }
 
@@ -141,6 +146,19 @@ pub spec fn Study.fee_centavos(self, bought: Combination) -> Int {
   bought.sum(id => if @offers.get(id) is some(offer) { offer.monthly_price.units } else { 0 })
 }
 
+// The parts add up to the traffic of the busy intervals, and each offer's is what it surely
+// carries.
+pub spec fn Study.is_peak_traffic(self, parts: [i128], busy: [Size], bought: Combination) -> Bool {
+  opaque
+
+  parts.size == @offers.size + other_parts.size
+    and (every at in busy { at < @intervals.size })
+    and parts.sum() == busy.sum(at => @intervals[at].total)
+    and every id, offer in @offers {
+      parts[id] == busy.sum(at => min(offer.capacity, @bytes_won_by(:offer(id), at, bought)))
+    }
+}
+
 fn Study.estimate(self, bought: Combination, busy: [Size]) -> Estimate {
   claim if succeeds {
     result.bought == bought
@@ -152,6 +170,8 @@ fn Study.estimate(self, bought: Combination, busy: [Size]) -> Estimate {
     costs_between(result.cost_at_best.units, result.cost.units, self, bought)
   }
 
+  claim if succeeds { @is_peak_traffic(result.busy_parts, busy, bought) }
+
   month = @reroute(bought)
   fees = billing.total(bought.map(id => @offers[id].monthly_price))
 
@@ -162,11 +182,7 @@ fn Study.estimate(self, bought: Combination, busy: [Size]) -> Estimate {
   prove month.map(loads => loads.billed_at_best())
     == month.map(loads => loads.left_over() - loads.movable)
   proof cost_is_bounded(self, bought, month, best_level, billed_level)
-
-  var busy_parts = List.filled(@offers.size + other_parts.size, i128(0))
-  for at in busy {
-    for part, bytes in month[at].parts() { busy_parts[part] += bytes }
-  }
+  prove every at, loads in month { loads.exact_parts().sum() == @intervals[at].total }
 
   Estimate {
     bought,
@@ -174,8 +190,39 @@ fn Study.estimate(self, bought: Combination, busy: [Size]) -> Estimate {
     billed_level,
     cost: billing.total([fees, @contract.charge(billed_level)]),
     cost_at_best: billing.total([fees, @contract.charge(best_level)]),
-    busy_parts,
+    busy_parts: add_up_parts(month, busy, @offers.size),
   }
+}
+
+fn add_up_parts(month: [Loads], busy: [Size], offers: Size) -> List<i128> {
+  proved require every loads in month { loads.carried.size == offers }
+  claim result.size == offers + other_parts.size and every at in busy { at < month.size }
+  claim every part, bytes in result { bytes == busy.sum(at => month[at].exact_parts()[part]) }
+  claim result.sum() == busy.sum(at => month[at].exact_parts().sum())
+
+  var sums = List.filled(offers + other_parts.size, i128(0))
+  for done, at in busy {
+    invariant every earlier in busy[..done] { earlier < month.size }
+    invariant every part, bytes in sums {
+      bytes == busy[..done].sum(earlier => month[earlier].exact_parts()[part])
+    }
+
+    invariant sums.sum() == busy[..done].sum(earlier => month[earlier].exact_parts().sum())
+
+    added = month[at].parts()
+    spec before = sums
+    for part, bytes in added {
+      invariant every other, sum in sums {
+        sum == before[other] + if other < part { added[other] } else { 0 }
+      }
+
+      invariant sums.sum() == before.sum() + added[..part].sum()
+
+      sums[part] += bytes
+    }
+  }
+
+  sums
 }
 
 // The cheapest comes first, and a tie goes to the one with fewer offers.
@@ -190,6 +237,18 @@ pub fn Study.estimates(self) -> List<Estimate> {
 
   claim if succeeds {
     every at in 1..result.size { result[at - 1].cost <= result[at].cost }
+  }
+
+  claim if succeeds {
+    every estimate in result {
+      @is_peak_traffic(estimate.busy_parts, @busy_intervals(), estimate.bought)
+    }
+  }
+
+  claim if succeeds {
+    result.size == @combinations().size and every bought in @combinations() {
+      any estimate in result { estimate.bought == bought }
+    }
   }
 
   busy = @busy_intervals()

@@ -36,6 +36,15 @@ test "every combination is tried once" {
     == [[], [0], [1], [2], [0, 1], [0, 2], [1, 2], [0, 1, 2]]
 }
 
+test "no combination is missed or repeated, with any number of offers" {
+  count = each(0..=12)
+  offers = List.filled(count, Offer { name: "", monthly_price: 0, capacity: 0 })
+  all = Study { ..study_of([], [], [0; 3]), offers }.combinations()
+  expect all.all(bought => Set.of(bought).size == bought.size)
+  expect all.map(bought => bought.sum(id => 1 << id)).sorted()
+    == List.filled_by(1 << count, mask => mask)
+}
+
 test "two offers of the same block save its traffic once" {
   flows = List.filled_by(4, slot => Flow { slot, block: single(0), bytes: 100 })
   estimates = study_of([(0, single(0)), (1, single(0))], flows, [255; 3]).estimates()
