@@ -1,20 +1,27 @@
+import ./billing { FineReais, Percentile }
 import ./blocks { Block }
 import ./loads { Sample }
 import ./routes { Route }
 import ./small_network { Host, Owner, Small, link_of, look_up }
 
 // A byte in the billed interval costs one centavo. Of four intervals, the busiest is free.
-const contract = Contract { price: 1250, commit: 0, percentile: 75, interval_seconds: 1 }
+const by_the_byte = Contract { price: 1250, commit: 0, percentile: 75, interval_seconds: 1 }
 
 // The traffic is really at `block.host`, but the study is only told the block.
 type Slot = Int where 0 <= it < 4
 data Flow { slot: Slot, block: Small, bytes: u8 }
 
-// Each of the three offers costs ten centavos.
-fn study_of(advertised: [(Owner, Small)], flows: [Flow], capacities: [u8; 3]) -> Study {
+// Each of the three offers costs ten centavos. Flows and capacities are in units of `unit` bytes.
+fn study_of(
+  advertised: [(Owner, Small)],
+  flows: [Flow],
+  capacities: [u8; 3],
+  contract: Contract = by_the_byte,
+  unit: Size = 1,
+) -> Study {
   var intervals = List.filled_by(4, slot => Interval(Moment.from_seconds(slot)))
   for block, flow in flows {
-    intervals[flow.slot].add(Sample { block, bytes: flow.bytes })
+    intervals[flow.slot].add(Sample { block, bytes: flow.bytes * unit })
   }
 
   routes = advertised.map(((owner, block)) => {
@@ -23,7 +30,11 @@ fn study_of(advertised: [(Owner, Small)], flows: [Flow], capacities: [u8; 3]) ->
 
   Study {
     contract,
-    offers: capacities.map(capacity => Offer { name: "", monthly_price: 0.1, capacity }),
+    offers: capacities.map(capacity => Offer {
+      name: "",
+      monthly_price: 0.1,
+      capacity: capacity * unit,
+    }),
     coverage: Coverage.new(routes, flows.map(flow => Block.parse(flow.block.written()))),
     intervals,
   }
@@ -70,8 +81,10 @@ fn with_real_costs(
   advertised: [(Owner, Small)],
   flows: [Flow],
   capacities: [u8; 3],
+  contract: Contract = by_the_byte,
+  unit: Size = 1,
 ) -> List<(Estimate, Int)> {
-  study_of(advertised, flows, capacities).estimates().map(estimate => {
+  study_of(advertised, flows, capacities, contract, unit).estimates().map(estimate => {
     var upstream = [0; 4], room = [capacities; 4]
     for flow in flows {
       var left = flow.bytes
@@ -84,7 +97,11 @@ fn with_real_costs(
       upstream[flow.slot] += left
     }
 
-    (estimate, upstream.sorted()[2] + 10 * estimate.bought.size)
+    megabit = 125_000 * contract.interval_seconds
+    billed =
+      max(upstream.sorted()[(contract.percentile - 1) / 25] * unit, contract.commit * megabit)
+    charge = (billed * contract.price.units / megabit + 50) / 100
+    (estimate, charge + 10 * estimate.bought.size)
   })
 }
 
@@ -105,6 +122,32 @@ test "if single addresses are measured, both estimates are the real cost" (
 ) {
   exact = flows.map(flow => Flow { ..flow, block: Small { ..flow.block, bits: 0 } })
   for (estimate, real) in with_real_costs(advertised, exact, capacities) {
+    expect estimate.cost_at_best.units == real and estimate.cost.units == real
+  }
+}
+
+type Commit = Int where 0 <= it <= 50
+type Seconds = Int where 1 <= it <= 600
+
+test "the real cost is between the two estimates under any contract" (
+  advertised: List<(Owner, Small)>,
+  flows: [Flow; 12],
+  capacities: [u8; 3],
+  price: u16,
+  commit: Commit,
+  percentile: Percentile,
+  interval_seconds: Seconds,
+) {
+  contract = Contract { price: FineReais.units(price), commit, percentile, interval_seconds }
+
+  // About 0.1 Mbps, so the commit may be above or below the level.
+  unit = 12_345 * interval_seconds
+  for (estimate, real) in with_real_costs(advertised, flows, capacities, contract, unit) {
+    expect estimate.cost_at_best.units <= real <= estimate.cost.units
+  }
+
+  exact = flows.map(flow => Flow { ..flow, block: Small { ..flow.block, bits: 0 } })
+  for (estimate, real) in with_real_costs(advertised, exact, capacities, contract, unit) {
     expect estimate.cost_at_best.units == real and estimate.cost.units == real
   }
 }
