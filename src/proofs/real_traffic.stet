@@ -167,3 +167,19 @@ pub proof fn cost_is_bounded(
     less_never_costs_more(contract, real, level, most, high)
   }
 }
+
+// `costs_between` would say nothing if no rows were possible.
+pub proof fn first_addresses_are_possible(study: Study, at: Int) {
+  require 0 <= at < study.intervals.size
+  require every sample in study.intervals[at].samples { sample.block < study.coverage.blocks.size }
+  claim could_be_interval(
+    study.intervals[at].samples.map(sample => at_first_address(sample, study.coverage)),
+    study,
+    at,
+  )
+}
+
+pub spec fn at_first_address(sample: Sample, coverage: Coverage) -> RealRow {
+  block = coverage.blocks.get(sample.block) else return RealRow { sample, flows: [] }
+  RealRow { sample, flows: [Flow { address: block.span.first, bytes: sample.bytes }] }
+}
