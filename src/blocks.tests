@@ -1,6 +1,9 @@
 // These tests call the real Go code.
 import ./small_network { block_starting_with }
 
+// The binary digits of ::ffff:0:0/96.
+const mapped_prefix = "0".repeat(80) + "1".repeat(16)
+
 fn span(text: Str) -> Span { Block.parse(text).span }
 
 test "a block runs from its first address to its last" {
@@ -30,11 +33,11 @@ test "an IPv4 block of any length has the right addresses" (number: u32, host_bi
 }
 
 test "an IPv6 block of every length has the right addresses" (bits: [Bool; 128]) {
-  digits = bits.map(is_set => if is_set { "1" } else { "0" }).join("")
+  digits = each("", mapped_prefix) + bits.map(is_set => if is_set { "1" } else { "0" }).join("")
   for length in 0..=128 {
     prefix = digits[..length]
     text = block_starting_with(prefix, :ipv6)
-    if prefix.starts_with("0".repeat(80) + "1".repeat(16)) {
+    if prefix.starts_with(mapped_prefix) {
       expect Block.parse(text) fails :mixed_forms(_)
     } else {
       block = Block.parse(text)
@@ -72,7 +75,7 @@ test "an IPv4 block of every length is refused inside IPv6" (number: u32) {
     digits = Int(number).to_radix(2, 32).first_bytes(length)
     ipv4 = block_starting_with(digits, :ipv4)
     dotted = "{ipv4.cut('/').0}/{96 + length}"
-    mapped = block_starting_with("0".repeat(80) + "1".repeat(16) + digits, :ipv6)
+    mapped = block_starting_with(mapped_prefix + digits, :ipv6)
     for text in [mapped, "::ffff:{dotted}", "::{dotted}", "64:ff9b::{dotted}"] {
       expect Block.parse(text) fails :mixed_forms(_)
     }
