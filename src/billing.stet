@@ -56,8 +56,6 @@ pub proof fn less_never_costs_more(
   prove every size in 0..=less.size {
     more[..size].count(level => level <= high) <= less[..size].count(level => level <= high)
   }
-
-  prove low <= high
 }
 
 // Returns the bytes of the interval that sets the bill.

@@ -59,8 +59,8 @@ fn Span.starting_at(first: Address, host_bits: PrefixLength) -> Span {
   if masked != first { panic("the Go code refuses bits past the length") }
 
   host_mask = top >> (127 - host_bits)
-  prove host_mask + 1 == 1 << host_bits by { cases host_bits }
-  prove (first - i128.min_value()) % (1 << host_bits) == 0 by { cases host_bits }
+  prove host_mask + 1 == 1 << host_bits
+  prove (first - i128.min_value()) % (1 << host_bits) == 0
   Span { first, last: first + host_mask }
 }
 
@@ -79,7 +79,6 @@ pub proof fn longer_is_inside(longer: Block, shorter: Block) {
   // Both blocks start and end on multiples of the smaller size.
   inner = (longer.span.first - i128.min_value()) / small
   outer = (shorter.span.first - i128.min_value()) / large * ratio
-  prove longer.span.first - i128.min_value() == inner * small
   prove shorter.span.first - i128.min_value() == outer * small
   scaling_keeps_order(inner, outer, small)
   scaling_keeps_order(inner, outer + ratio, small)

@@ -141,6 +141,7 @@ pub fn Coverage.destination(self, at: Size, bought: Combination) -> Destination 
         @reaches(at, best_match(piece, bought).link, bought)
       }
     } by {
+      // The address that the piece came from is routed to its winner.
       best_match_is_real(@routes, bought, block.family, address)
     }
   }
@@ -236,7 +237,6 @@ fn add_pieces(edit pieces: Pieces, routes: [Route], family: Family, span: Span) 
   if routes.all(route => route.block.family != family or route.block.span.contains(span)) {
     matches = routes.filter(route => route.block.family == family).map(route => route.as_match())
     prove matches == matches_at(routes, family, span.first)
-    prove occurs(matches, routes, family, span)
     pieces.add(matches)
     return
   }

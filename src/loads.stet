@@ -109,9 +109,6 @@ pub fn Interval.reroute(self, destinations: [Destination], capacities: [ByteCoun
   var carried = List<Int>(), overflow = 0, movable = 0
   for id, capacity in capacities {
     invariant carried.size == id and carried.sum() + overflow == sure[..id].sum()
-    invariant movable == min(unsure, range_list(0, id).sum(done => {
-      min(possible[done], capacities[done] - min(capacities[done], sure[done]))
-    }))
 
     fitting = min(capacity, sure[id])
     carried.push(fitting)

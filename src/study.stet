@@ -94,7 +94,6 @@ pub fn Study.reroute(self, bought: Combination) -> List<Loads> {
   prove every at, destination in destinations { @coverage.goes_to(at, destination, bought) }
   prove every at, loads in month { @is_shared_out(loads, at, bought) } by {
     samples = @intervals[at].samples
-    prove every sample in samples { sample.block < destinations.size }
     prove every id in 0..@offers.size {
       sure_bytes(samples, destinations, id) == @bytes_won_by(:offer(id), at, bought)
         and possible_bytes(samples, destinations, id) == @bytes_shared_by(:offer(id), at, bought)
@@ -125,8 +124,6 @@ pub fn Study.busy_intervals(self) -> List<Size> {
   level = @contract.busy_level(@intervals.map(interval => Int(interval.total)))
   var busy = List<Size>()
   for at, interval in @intervals {
-    invariant busy == range_list(0, at).filter(done => @intervals[done].total >= level)
-
     if interval.total >= level { busy.push(at) }
   }
 
@@ -179,8 +176,6 @@ fn Study.estimate(self, bought: Combination, busy: [Size]) -> Estimate {
   billed_level = @contract.busy_level(month.map(loads => loads.billed()))
   best_level = @contract.busy_level(month.map(loads => loads.billed_at_best()))
   prove month.map(loads => loads.billed()) == month.map(loads => loads.left_over())
-  prove month.map(loads => loads.billed_at_best())
-    == month.map(loads => loads.left_over() - loads.movable)
   proof cost_is_bounded(self, bought, month, best_level, billed_level)
   prove every at, loads in month { loads.exact_parts().sum() == @intervals[at].total }
 
@@ -202,24 +197,9 @@ fn add_up_parts(month: [Loads], busy: [Size], offers: Size) -> List<i128> {
 
   var sums = List.filled(offers + other_parts.size, i128(0))
   for done, at in busy {
-    invariant every earlier in busy[..done] { earlier < month.size }
-    invariant every part, bytes in sums {
-      bytes == busy[..done].sum(earlier => month[earlier].exact_parts()[part])
-    }
-
     invariant sums.sum() == busy[..done].sum(earlier => month[earlier].exact_parts().sum())
 
-    added = month[at].parts()
-    spec before = sums
-    for part, bytes in added {
-      invariant every other, sum in sums {
-        sum == before[other] + if other < part { added[other] } else { 0 }
-      }
-
-      invariant sums.sum() == before.sum() + added[..part].sum()
-
-      sums[part] += bytes
-    }
+    for part, bytes in month[at].parts() { sums[part] += bytes }
   }
 
   sums

@@ -27,11 +27,6 @@ spec fn follows_its_block(
   }
 }
 
-proof fn row_follows_its_block(row: RealRow, id: OfferId, coverage: Coverage, bought: Combination) {
-  require row.is_possible(coverage)
-  claim follows_its_block(row, id, coverage, bought)
-}
-
 proof fn offer_gets_its_blocks(
   rows: [RealRow],
   id: OfferId,
@@ -47,9 +42,7 @@ proof fn offer_gets_its_blocks(
   claim 0 <= gain <= study.bytes_shared_by(:offer(id), at, bought)
 
   coverage = study.coverage
-  prove every row in rows { follows_its_block(row, id, coverage, bought) } by {
-    row_follows_its_block(row, id, coverage, bought)
-  }
+  prove every row in rows { follows_its_block(row, id, coverage, bought) }
 }
 
 proof fn no_flow_goes_twice(row: RealRow, offers: Size, coverage: Coverage, bought: Combination) {
@@ -110,10 +103,8 @@ proof fn upstream_bytes_are_bounded(
   }
 
   all_extra = ids.sum(id => extra(rows, id, study, at, bought))
-  prove ids.sum(id => loads.carried[id]) == loads.carried.sum()
   prove ids.sum(id => really_carried(rows, id, study, bought)) == loads.carried.sum() + all_extra
   prove rows.sum(row => row.sample.bytes) == study.intervals[at].total
-  prove upstream_bytes(rows, study, bought) == billed - all_extra
   prove 0 <= all_extra <= ids.sum(id => gained(rows, id, coverage, bought))
   gains_are_unsure_bytes(rows, study.offers.size, coverage, bought)
   prove all_extra <= loads.unsure
@@ -163,8 +154,8 @@ pub proof fn cost_is_bounded(
       upstream_bytes_are_bounded(month[at], estimated[at], study, at, bought)
     }
 
-    less_never_costs_more(contract, least, low, real, level)
-    less_never_costs_more(contract, real, level, most, high)
+    less_never_costs_more(contract, least, low, real, level)  // the lower bound
+    less_never_costs_more(contract, real, level, most, high)  // the upper bound
   }
 }
 
