@@ -63,15 +63,26 @@ It exits with 1 for wrong data, 2 for a wrong option or a file that can't be rea
 A month of five-minute totals for 2,000 blocks, against a million routes, took 1.1 GB on four cores, and 11 seconds with 5 offers or 97 with 12.
 
 ## What's proved
-For any routes, traffic and combination, once they've been read:
-- In every interval, the offers' bytes and the upstream, overflow and unsure bytes add up exactly to what was measured.
-- A block is only assigned to a link if, at every one of its addresses, neither the upstream nor a bought offer has a more specific route of the same family.
-- A block is only assigned to an offer that's bought and that advertises every one of its addresses.
-- An offer carries the traffic that's assigned to it, up to its capacity, and nothing else. One that isn't bought carries nothing.
-- The percentile of a series is the lowest level that that share of its intervals stays within.
+For any routes, traffic, contract and combination, once they've been read, and up to the figures that are handed to the report:
+- **Nothing is lost or counted twice.** In every interval, the offers' bytes and the upstream, overflow and unsure bytes add up exactly to what was measured.
+- **The most specific block wins,** among the routes of the address's own family that the upstream or a bought offer advertises. A tie goes to the offer that's listed first, and the upstream comes last. A block's length gives its exact size, and of two blocks that share an address, the longer is inside the shorter.
+- **A measured block is sure exactly when one link wins all of its addresses.** Otherwise it's unsure.
+- **An offer carries its sure traffic, up to its capacity, and nothing else.** It carries nothing from a block that it only partly covers, and nothing at all unless it's bought.
+- **You'd pay no more than the total,** however each row's bytes are spread over the addresses of its block, and no less than the cost behind "at most". What you'd really pay is defined in src/real_traffic.stet. It supposes that traffic follows the routes, and that a full link's overflow goes to the upstream.
+- The percentile of a series is the lowest level that that share of its intervals stays within. The charge for a level is the price of its rate, or of the commit if that's more, rounded half up to the centavo. The fees are the bought offers' prices, and the cheapest combination comes first.
+- The busy intervals are just those at or above the level that's billed with no offers. The peak bytes add up to their traffic, and an offer's are what it carries in them.
+
+The proofs are about the runs that give an answer. That a valid input gets one is only tested.
+
+## What's checked on every run
+That a block from the Go code fits its family's length and has no bits set past its own. The program panics otherwise. The proofs take the Go code's word for a block's family, address and length.
 
 ## What's only tested
-- Against a model that routes one address at a time: that a block is only unsure if it's really split, who wins a tie, and that the real cost is between the two estimates wherever the traffic is inside its blocks.
-- By examples and generated input: the Go code and its refusal of mixed forms, turning blocks into ranges, reading the files, listing the combinations, pairing each row with its block's assignment, turning bytes into money, and printing.
+- **From the files to the output.** Generated files and options go through the whole command, and every line of the ledger and the summary is compared with a slow model's (src/plain_study.tests). These have up to 3 offers, 6 intervals and 16 rows of both families. With the examples, that's all that checks reading the files and options, the billed Mbps column, turning bytes into average rates and costs into savings, how the rest of the peak divides into upstream, overflow and unsure, the list of unsure blocks, the order of equal costs, and printing.
+- **The Go code,** on generated blocks of every length in both families, and its refusal of mixed forms.
+- That the total is no higher than it has to be. If single addresses are measured, both estimates are the real cost.
+- That every combination is listed once, for each number of offers up to 12.
+- That wrong rows and options are refused, by examples and damaged files.
+- A whole month with 12 offers, through the built program.
 
 NOTES.md has the assumptions behind the estimates.
