@@ -1,4 +1,3 @@
-import arrays
 import ./small_network { Owner, Scale, Small, block_starting_with, link_of }
 
 fn route(link: Link, block: Str) -> Route { Route { link, block: Block.parse(block) } }
@@ -52,8 +51,9 @@ test "a route doesn't match the block with the same numbers in the other family"
 test "at every length, half of a block is more specific than the whole" {
   family = each(Family.all)
   digits = "10".repeat(64)[..each(0..family.bits)]
-  [whole, lower, upper] =
-    arrays.map(["", "0", "1"], next => block_starting_with(digits + next, family))
+  whole = block_starting_with(digits, family)
+  lower = block_starting_with(digits + "0", family)
+  upper = block_starting_with(digits + "1", family)
   routes: List<Route> = [route(:offer(0), whole), route(:offer(1), upper)]
   expect destination_of(lower, routes, [0, 1]) == :sure(:offer(0))
   expect destination_of(upper, routes, [0, 1]) == :sure(:offer(1))
