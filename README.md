@@ -75,7 +75,7 @@ For any routes, traffic, contract and combination, once they've been read, and u
 The proofs are about the runs that give an answer. That a valid input gets one is only tested.
 
 ## What's checked on every run
-That a block from the Go code fits its family's length and has no bits set past its own. The program panics otherwise. The proofs take the Go code's word for a block's family, address and length.
+That a block from the Go code is no longer than its family's addresses, and has no bits set past its length. The program panics otherwise. The proofs take the Go code's word for a block's family, address and length.
 
 ## What's only tested
 - **From the files to the output.** Generated files and options go through the whole command, and every line of the ledger and the summary is compared with a slow model's (src/plain_study.tests). These have up to 3 offers, 6 intervals and 16 rows of both families. With the examples, that's all that checks reading the files and options, the billed Mbps column, turning bytes into average rates and costs into savings, how the rest of the peak divides into upstream, overflow and unsure, the list of unsure blocks, the order of equal costs, and printing.
