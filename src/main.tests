@@ -150,6 +150,16 @@ test "a block in mixed forms is refused, with its file and line" with scenarios 
   })
 }
 
+test "an IPv4 block inside IPv6 is never corrected to an IPv6 block" with scenarios {
+  block = each("::ffff:10.0.0.0/24", "::10.0.0.0/120")
+  with_tool(() => {
+    write_file("routes", "link,block\nwide,{block}")
+    problem = "\"{block}\" mixes IPv4 and IPv6 forms (did you mean 10.0.0.0/24?)"
+    expect run_command(usual)
+      == CommandResult { exit_code: 1, stderr: "peering: routes: line 2: {problem}\n" }
+  })
+}
+
 test "other failures, and their exit codes" with scenarios {
   with_tool(() => {
     expect run_command("offers routes x --price 2")
