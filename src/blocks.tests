@@ -82,6 +82,52 @@ test "an IPv4 block of every length is refused inside IPv6" (number: u32) {
   }
 }
 
+// The block that the refusal of this one says to write instead.
+fn advice_for(text: Str) -> Text? {
+  _ = Block.parse(text) catch e {
+    message = "{e}"
+    return (try message.cut_text("(did you mean ").1).trim_suffix("?)")
+  }
+
+  none
+}
+
+test "IPv4 in IPv6 is called mixed at any length, and any advice is that IPv4 block" (number: u32) {
+  digits = Int(number).to_radix(2, 32).first_bytes(each(0, 8, 24, 32))
+  ipv4 = block_starting_with(digits, :ipv4)
+  dotted = ipv4.cut('/').0
+  mapped = block_starting_with(mapped_prefix + digits, :ipv6)
+  for address in ["{mapped.cut('/').0}", "::ffff:{dotted}", "::{dotted}"] {
+    for length in 0..=128 {
+      text = "{address}/{length}"
+      expect Block.parse(text) fails :mixed_forms(_)
+
+      advice = advice_for(text)
+      if length == digits.size or length == 96 + digits.size { expect advice == ipv4 }
+      if advice is some(meant) {
+        block = Block.parse(meant)
+        expect block.family == :ipv4 and block.span.first == span(ipv4).first
+      }
+    }
+  }
+}
+
+test "a block that's advised is accepted, and has the address that was written" (octets: [u8; 4]) {
+  dotted = octets.map(octet => "{octet}").join(".")
+  groups = octets.chunks(2).map(pair => Int(pair[0]).hex(2) + Int(pair[1]).hex(2)).join(":")
+  for (address, alone) in [
+    ("{dotted}", "{dotted}/32"),
+    ("2001:db8::{groups}", "2001:db8::{groups}/128"),
+    ("64:ff9b::{dotted}", "64:ff9b::{groups}/128"),
+  ] {
+    written = Block.parse(alone)
+    for length in 0..=128 {
+      meant = Block.parse(advice_for("{address}/{length}") else continue)
+      expect meant.family == written.family and meant.span.contains(written.span)
+    }
+  }
+}
+
 test "bits past the length are refused" {
   expect Block.parse("192.0.2.1/24") fails :host_bits("192.0.2.0/24")
   expect Block.parse("::ffff:192.0.2.0/24") fails :host_bits("::/24")
