@@ -64,10 +64,12 @@ test "an IPv6 block isn't the IPv4 block with the same numbers" {
 }
 
 test "mixed forms are refused" {
-  expect Block.parse("::ffff:192.0.2.0/120") fails :mixed_forms("192.0.2.0/24")
-  expect Block.parse("::ffff:c000:200/120") fails :mixed_forms("192.0.2.0/24")
-  expect Block.parse("::ffff:0:0/96") fails :mixed_forms("0.0.0.0/0")
-  expect Block.parse("64:ff9b::192.0.2.0/120") fails :mixed_forms("64:ff9b::c000:200/120")
+  expect Block.parse("::ffff:192.0.2.0/120") fails :mixed_forms(some("192.0.2.0/24"))
+  expect Block.parse("::ffff:c000:200/120") fails :mixed_forms(some("192.0.2.0/24"))
+  expect Block.parse("::ffff:192.0.2.0/24") fails :mixed_forms(some("192.0.2.0/24"))
+  expect Block.parse("::ffff:192.0.2.0/64") fails :mixed_forms(none)
+  expect Block.parse("::ffff:0:0/96") fails :mixed_forms(some("0.0.0.0/0"))
+  expect Block.parse("64:ff9b::192.0.2.0/120") fails :mixed_forms(some("64:ff9b::c000:200/120"))
 }
 
 test "an IPv4 block of every length is refused inside IPv6" (number: u32) {
@@ -130,7 +132,7 @@ test "a block that's advised is accepted, and has the address that was written" 
 
 test "bits past the length are refused" {
   expect Block.parse("192.0.2.1/24") fails :host_bits("192.0.2.0/24")
-  expect Block.parse("::ffff:192.0.2.0/24") fails :host_bits("::/24")
+  expect Block.parse("2001:db8::1/32") fails :host_bits("2001:db8::/32")
 }
 
 test "what isn't a block is refused" {
