@@ -59,6 +59,11 @@ test "a route belongs to an offer or to the upstream" {
   expect routes[0].block == Block.parse("10.0.0.0/8")
 }
 
+test "a first line may have spaces, or repeat the name of an extra column" {
+  file = each("link, block\nb, ::/0", "link,note,block,note\nb,x,::/0,y")
+  expect routes_in(file) == [Route { link: :offer(1), block: Block.parse("::/0") }]
+}
+
 test "wrong routes are refused" {
   for (file, message) in [
     ("link,block\nc,::/0", `line 2: there's no offer named "c"`),
