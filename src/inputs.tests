@@ -64,6 +64,36 @@ test "a first line may have spaces, or repeat the name of an extra column" {
   expect routes_in(file) == [Route { link: :offer(1), block: Block.parse("::/0") }]
 }
 
+table Column | cell: Str {
+  link       | "b"
+  block      | "::/0"
+  note       | "x"
+}
+
+table Padding | text: Str {
+  bare        | ""
+  space       | " "
+  tab         | "\t"
+}
+
+test "a file is read exactly when it has each needed column once, however it's laid out" (
+  layout: [(Padding, Column, Padding)?; 5],
+) {
+  columns = layout.filter_map(column => column)
+  names = columns.map(((before, column, after)) => "{before.text}{column.name}{after.text}")
+  cells = columns.map(((before, column, after)) => "{before.text}{column.cell}{after.text}")
+  rows = each(0, 1)
+  file = names.join(",") + "\n{cells.join(",")}".repeat(rows)
+
+  kinds = columns.map(((_, column, _)) => column)
+  if kinds.count(kind => kind is :link) == 1 and kinds.count(kind => kind is :block) == 1 {
+    expect routes_in(file)
+      == List.filled(rows, Route { link: :offer(1), block: Block.parse("::/0") })
+  } else {
+    expect routes_in(file) fails InvalidInput { .. }
+  }
+}
+
 test "wrong routes are refused" {
   for (file, message) in [
     ("link,block\nc,::/0", `line 2: there's no offer named "c"`),
