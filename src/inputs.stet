@@ -17,7 +17,9 @@ pub data InvalidInput { message: Text }
 fn invalid(take message: Text) -> InvalidInput { InvalidInput { message } }
 
 fn each_row<T: csv.Csv + Owned>(path: Path, handle: fn(T) fails InvalidInput) {
-  var rows = csv.named_line_reader(',')
+  // Extra columns may share a name. The ones that are used are checked below.
+  header_rules = csv.HeaderRules { duplicate_names: :first }
+  var rows = csv.named_line_reader_with(csv.Options { header_rules })
   io.reader(path).each_line(line => {
     if not is_row(rows.add_line(line), rows) { return }
     row = rows.decode<T>(csv.RecordOptions { trim_cells: true }) catch e { fail invalid("{e}") }
@@ -26,8 +28,8 @@ fn each_row<T: csv.Csv + Owned>(path: Path, handle: fn(T) fails InvalidInput) {
 
   if rows.is_mid_row() { fail invalid("line {rows.line}: a quote is never closed") }
   columns = csv.column_names<T>()
-  if not columns.all(column => rows.names.has(column)) {
-    fail invalid("the first line has to name the columns {columns.join(",")}")
+  if not columns.all(column => rows.names.count(name => name.trim() == column) == 1) {
+    fail invalid("the first line has to name the columns {columns.join(",")} once each")
   }
 }
 

@@ -97,8 +97,8 @@ test "a file is read exactly when it has each needed column once, however it's l
 test "wrong routes are refused" {
   for (file, message) in [
     ("link,block\nc,::/0", `line 2: there's no offer named "c"`),
-    ("a,10.0.0.0/8\n", "the first line has to name the columns link,block"),
-    ("", "the first line has to name the columns link,block"),
+    ("a,10.0.0.0/8\n", "the first line has to name the columns link,block once each"),
+    ("", "the first line has to name the columns link,block once each"),
   ] {
     expect refusal(() => { _ = routes_in(file) }) == message
   }
