@@ -1,3 +1,4 @@
+import tasks
 import ./small_network { Owner, Scale, Small, block_starting_with, link_of }
 
 fn route(link: Link, block: Str) -> Route { Route { link, block: Block.parse(block) } }
@@ -80,4 +81,24 @@ test "it agrees with looking up every address" (
       :unsure(links) => expect links.size > 1 and expected == links
     }
   }
+}
+
+// Like `destination_of`, but fails if that takes more memory than ten or so copies of the routes.
+fn frugal_destination_of(text: Str, routes: List<Route>, bought: Combination) -> Destination {
+  block = Block.parse(text)
+  tasks.isolated(limits: tasks.Limits { memory: 1000 * routes.size }, () => {
+    Coverage.new(routes, [block]).destination(0, bought)
+  })
+}
+
+// The offer's routes for all 4,096 equal parts of the block that starts with these binary digits.
+fn small_parts(digits: Str, family: Family) -> List<Route> {
+  List.filled_by(4096, part => {
+    route(:offer(0), block_starting_with(digits + part.to_radix(2, 12), family))
+  })
+}
+
+test "a route for ::1 doesn't multiply the memory that an IPv4 table takes" {
+  routes = small_parts("", :ipv4) + [route(:upstream, "::1/128")]
+  expect frugal_destination_of("::/0", routes, [0]) == :sure(:upstream)
 }
