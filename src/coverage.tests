@@ -102,3 +102,14 @@ test "a route for ::1 doesn't multiply the memory that an IPv4 table takes" {
   routes = small_parts("", :ipv4) + [route(:upstream, "::1/128")]
   expect frugal_destination_of("::/0", routes, [0]) == :sure(:upstream)
 }
+
+test "memory doesn't grow with how deep the routes are inside a measured block" (
+  family: Family,
+  path: [Bool; 116],
+  depth: u8,
+) {
+  steps = path[..Int(depth) % (family.bits - 11)]
+  digits = steps.map(is_upper => if is_upper { "1" } else { "0" }).join("")
+  everything = block_starting_with("", family)
+  expect frugal_destination_of(everything, small_parts(digits, family), []) == :sure(:upstream)
+}
