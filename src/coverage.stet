@@ -227,11 +227,11 @@ fn overlapping(routes: [Route], span: Span) -> List<Route> {
 }
 
 // Halves the span until no route starts or ends inside it, which takes at most 128 levels.
-fn add_pieces(edit pieces: Pieces, routes: [Route], family: Family, span: Span) {
+fn add_pieces(edit pieces: Pieces, take routes: List<Route>, family: Family, span: Span) {
   claim every piece in old pieces { pieces.has(piece) }
-  claim is_complete(pieces, routes, family, span)
+  claim is_complete(pieces, old routes, family, span)
   claim every piece in pieces {
-    (old pieces).has(piece) or occurs(piece, routes, family, span)
+    (old pieces).has(piece) or occurs(piece, old routes, family, span)
   }
 
   if routes.all(route => route.block.family != family or route.block.span.contains(span)) {
@@ -242,6 +242,8 @@ fn add_pieces(edit pieces: Pieces, routes: [Route], family: Family, span: Span) 
   }
 
   (lower, upper) = span.halves()
-  add_pieces(edit pieces, overlapping(routes, lower), family, lower)
-  add_pieces(edit pieces, overlapping(routes, upper), family, upper)
+  lower_routes = overlapping(routes, lower)
+  routes = overlapping(routes, upper)  // This frees the whole list, or each level would keep one.
+  add_pieces(edit pieces, lower_routes, family, lower)
+  add_pieces(edit pieces, routes, family, upper)
 }
