@@ -113,3 +113,13 @@ test "memory doesn't grow with how deep the routes are inside a measured block" 
   everything = block_starting_with("", family)
   expect frugal_destination_of(everything, small_parts(digits, family), []) == :sure(:upstream)
 }
+
+test "a route that's listed many times isn't kept many times for each block" {
+  routes = List.filled(1000, route(:offer(0), "10.0.0.0/8"))
+  blocks = List.filled_by(1000, at => Block.parse("10.{at / 256}.{at % 256}.0/24"))
+  destination = tasks.isolated(limits: tasks.Limits { memory: 4 << 20 }, () => {
+    Coverage.new(routes, blocks).destination(999, [0])
+  })
+
+  expect destination == :sure(:offer(0))
+}
