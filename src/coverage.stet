@@ -20,6 +20,9 @@ pub type Coverage {
   claim @pieces.size == @blocks.size
   claim every at, block in @blocks { describes(@pieces[at], @routes, block.family, block.span) }
 
+  // A repeat would be kept in every piece that it matches, and compared for every combination.
+  claim every route: Route { @routes.count_of(route) <= 1 }
+
 // No address in the span is left out of the pieces, and no piece is made up.
 spec fn describes(pieces: Pieces, routes: [Route], family: Family, span: Span) -> Bool {
   opaque
