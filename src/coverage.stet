@@ -43,9 +43,11 @@ spec fn is_complete(pieces: Pieces, routes: [Route], family: Family, span: Span)
   }
 }
 
-pub fn Coverage.new(take routes: List<Route>, take blocks: List<Block>) -> Coverage {
-  claim result.routes == old routes and result.blocks == old blocks
+pub fn Coverage.new(listed: [Route], take blocks: List<Block>) -> Coverage {
+  claim every route: Route { result.routes.has(route) == listed.has(route) }
+  claim result.blocks == old blocks
 
+  routes = Set.of(listed).keys()
   var found = Map<Block, Pieces>()
   survey(blocks.sorted_by(block => block.span.first), routes, edit found)
   pieces = blocks.map(block => found.get(block) else panic("every block was surveyed"))
