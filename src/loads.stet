@@ -19,6 +19,7 @@ pub fn Interval.new(start: Moment) -> Interval { Interval { start } }
 pub data TooManyBytes {}
 
 pub fn Interval.add(edit self, sample: Sample) {
+  claim fails == (old @total + sample.bytes > Int.max_value())
   claim if succeeds { @samples == old @samples + [sample] }
 
   @total = @total.checked_add(sample.bytes) else fail TooManyBytes {}
