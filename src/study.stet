@@ -156,11 +156,29 @@ pub spec fn Study.is_peak_traffic(self, parts: [i128], busy: [Size], bought: Com
     }
 }
 
+// Says what each figure of the estimate has to be, given the loads in each interval.
+pub spec fn Study.sums_up(self, estimate: Estimate, month: [Loads], busy: [Size]) -> Bool {
+  opaque
+
+  fees = @fee_centavos(estimate.bought)
+  estimate.fees.units == fees
+    and @contract.bills_at(estimate.billed_level, month.map(loads => loads.left_over()))
+    and estimate.cost.units == fees + @contract.centavos_for(estimate.billed_level)
+    and (any level: Int {
+      @contract.bills_at(level, month.map(loads => loads.left_over() - loads.movable))
+        and estimate.cost_at_best.units == fees + @contract.centavos_for(level)
+    })
+    and (every at in busy {
+      at < month.size and month[at].exact_parts().size == estimate.busy_parts.size
+    })
+    and every part, bytes in estimate.busy_parts {
+      bytes == busy.sum(at => month[at].exact_parts()[part])
+    }
+}
+
 fn Study.estimate(self, bought: Combination, busy: [Size]) -> Estimate {
   claim if succeeds {
-    result.bought == bought
-      and result.fees.units == @fee_centavos(bought)
-      and result.cost.units == result.fees.units + @contract.centavos_for(result.billed_level)
+    result.bought == bought and @sums_up(result, @reroute(bought), busy)
   }
 
   claim if succeeds {
@@ -212,6 +230,13 @@ pub fn Study.estimates(self) -> List<Estimate> {
   claim if succeeds {
     every estimate in result {
       costs_between(estimate.cost_at_best.units, estimate.cost.units, self, estimate.bought)
+    }
+  }
+
+  // **Each figure is exact,** since far too wide a range would meet the claim above.
+  claim if succeeds {
+    every estimate in result {
+      @sums_up(estimate, @reroute(estimate.bought), @busy_intervals())
     }
   }
 
