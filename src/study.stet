@@ -264,24 +264,84 @@ pub fn Study.estimates(self) -> List<Estimate> {
 // A measured block that some combination splits. `links` has every link that may get a part.
 pub data UnsureBlock { block: Size, links: List<Link>, busy_bytes: i128 }
 
+// Whether some combination of the offers splits the block, and gives the link a part.
+pub spec fn Study.may_share(self, block: Int, link: Link) -> Bool {
+  opaque
+
+  any bought: Combination {
+    (every id in bought { id < @offers.size }) and @is_shared_with(block, link, bought)
+  }
+}
+
+pub spec fn Study.is_shared_with(self, block: Int, link: Link, bought: Combination) -> Bool {
+  @coverage.is_split(block, bought) and @coverage.reaches(block, link, bought)
+}
+
 // The busiest comes first.
 pub fn Study.unsure_blocks(self) -> List<UnsureBlock> {
-  var blocks = List.filled_by(@coverage.blocks.size, block => {
-    UnsureBlock { block, links: [], busy_bytes: 0 }
-  })
-
-  for at in @busy_intervals() {
-    for sample in @intervals[at].samples { blocks[sample.block].busy_bytes += sample.bytes }
-  }
-
-  // Two links that split a block still do without the other offers, so pairs show every split.
-  for bought in @combinations().filter(bought => bought.size <= 2) {
-    for edit entry in blocks {
-      if @coverage.destination(entry.block, bought) is :unsure(links) {
-        for link in links { entry.links.push_unique(link) }
+  // **Just the blocks that some combination splits are listed,** with the links that get a part.
+  claim every block in 0..@coverage.blocks.size {
+    every link: Link {
+      if @may_share(block, link) {
+        any entry in result { entry.block == block }
       }
     }
   }
 
+  claim every entry in result {
+    entry.links.size > 0
+      and every link: Link { entry.links.has(link) == @may_share(entry.block, link) }
+  }
+
+  var busy_bytes = List.filled(@coverage.blocks.size, i128(0))
+  for at in @busy_intervals() {
+    for sample in @intervals[at].samples { busy_bytes[sample.block] += sample.bytes }
+  }
+
+  blocks = List.filled_by(@coverage.blocks.size, block => {
+    UnsureBlock { block, links: @links_sharing(block), busy_bytes: busy_bytes[block] }
+  })
+
   blocks.filter(entry => not entry.links.is_empty()).sorted_by(entry => -entry.busy_bytes)
+}
+
+// Two links that split a block still do without the other offers, so pairs show every split. An
+// offer that's paired with itself is bought alone.
+fn Study.links_sharing(self, block: Size) -> List<Link> {
+  require block < @coverage.blocks.size
+  claim every link: Link { result.has(link) == @may_share(block, link) } by {
+    pairs_show_every_split(self, block, link)
+  }
+
+  var sharing = List<Link>()
+  for first in 0..@offers.size {
+    invariant every link: Link {
+      sharing.has(link) == is_shared_by_pair(self, block, link, first)
+    }
+
+    for second in 0..first + 1 {
+      invariant every link: Link {
+        sharing.has(link)
+          == (is_shared_by_pair(self, block, link, first)
+            or any other in 0..second { pair_shares(self, block, link, first, other) })
+      }
+
+      spec before = sharing
+      if @coverage.destination(block, [first, second]) is :unsure(links) {
+        for done, found in links {
+          invariant every link: Link {
+            sharing.has(link) == (before.has(link) or links[..done].has(link))
+          }
+
+          sharing.push_unique(found)
+        }
+      }
+
+      prove every link: Link {
+        sharing.has(link) == (before.has(link) or pair_shares(self, block, link, first, second))
+      }
+    }
+  }
+
+  sharing
 }
