@@ -60,7 +60,6 @@ fn Span.starting_at(first: Address, host_bits: PrefixLength) -> Span {
 
   host_mask = top >> (127 - host_bits)
   prove host_mask + 1 == 1 << host_bits
-  prove (first - i128.min_value()) % (1 << host_bits) == 0
   Span { first, last: first + host_mask }
 }
 

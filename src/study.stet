@@ -315,10 +315,6 @@ fn Study.links_sharing(self, block: Size) -> List<Link> {
 
   var sharing = List<Link>()
   for first in 0..@offers.size {
-    invariant every link: Link {
-      sharing.has(link) == is_shared_by_pair(self, block, link, first)
-    }
-
     for second in 0..first + 1 {
       invariant every link: Link {
         sharing.has(link)

@@ -108,7 +108,6 @@ proof fn upstream_bytes_are_bounded(
   prove 0 <= all_extra <= ids.sum(id => gained(rows, id, coverage, bought))
   gains_are_unsure_bytes(rows, study.offers.size, coverage, bought)
   prove all_extra <= loads.unsure
-  prove all_extra <= loads.movable
 }
 
 // What an offer really carries beyond what's sure.

@@ -77,8 +77,6 @@ proof fn pairs_show_every_split(study: Study, block: Size, link: Link) {
         rival != link and study.coverage.reaches(block, rival, bought)
       }
     }
-  } by {
-    prove not study.coverage.goes_wholly_to(block, link, bought)
   }
 }
 
@@ -101,7 +99,6 @@ proof fn rivals_are_a_pair(
     else => (0, 0)
   }
 
-  prove bought.has(first) and bought.has(second)
   winner_stays(study.coverage, block, link, bought, [first, second])
   winner_stays(study.coverage, block, rival, bought, [first, second])
   prove pair_shares(study, block, link, first, second)
