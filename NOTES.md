@@ -9,6 +9,8 @@ SPEC.md is silent on these. Each has the answer that the program gives today.
 - **Where does traffic above a link's capacity go?** Back to the upstream, and never to another offer. Real routers don't do that unaided, so it's shown apart, as overflow.
 - **Do overlapping traffic rows count the same bytes?** No. Each row is separate traffic, anywhere in its block, so repeated and nested rows add up.
 - **How many is "a few" offers?** Up to 12, which is 4,096 combinations. More are refused, since each one doubles the work and the report.
+- **Should "billed Mbps" include the commit?** It doesn't. It's the traffic at the percentile, so it can show 85 beside the charge for a commit of 200.
+- **Should the ledger warn of skipped intervals?** It doesn't. Only the summary's warning shows that --interval-seconds is too short, which makes every capacity too small.
 
 ## Rules that must always hold
 1. In every interval, the traffic across all links adds up exactly to what I measured. Nothing is lost, and overlapping offers never count it twice.
@@ -22,9 +24,9 @@ SPEC.md is silent on these. Each has the answer that the program gives today.
 - If links advertise the same block, the offer that's listed first wins, and the upstream comes last.
 - A measured block is sure if several of one offer's smaller blocks cover it between them.
 - A block is refused if it's IPv4 mapped into IPv6, is IPv6 with a dotted part, has bits set past its length, has a zone or has no length.
-- Any wrong row stops the run, including a route for an offer that isn't listed. Extra columns are ignored.
+- Any wrong row stops the run, including a route for an offer that isn't listed. Extra columns, repeats of a route, and spaces around cells and column names are ignored.
 - Cells are separated by commas, and prices have a decimal point. An offer's price has at most two decimals, so that 1.500 isn't taken for R$ 1.50. Capacities are whole Mbps.
-- An offer's name is unique, has no + or control character, and isn't none, offers, interval, upstream, overflow, unsure or total.
+- An offer's name is unique, has no + or control character, and isn't none, offers, interval, upstream, overflow, unsure or total. Names are compared byte for byte, so two may look alike.
 - Traffic rows may be in any order and time zone. Intervals that overlap are refused.
 - The intervals in the file stand for one month, however many there are. One with no rows is left out, not taken as zero, and the summary warns of it.
 - The percentile is by nearest rank, and is taken afresh for each combination. The charge is rounded once, half up, to the centavo.
