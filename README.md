@@ -12,15 +12,16 @@ Building needs Go 1.23 or later and a C compiler, since the blocks are parsed by
 24 intervals of 3600 s, starting from 2026-11-03T03:00:00Z to 2026-11-04T02:00:00Z
 
 Monthly cost in R$, cheapest first, with the upstream billed at percentile 95
-offers                billed Mbps  upstream     fees    total  sure saving  at most
-exchange+video             2208.0   3312.00  2100.00  5412.00      3228.00  3588.00
-video                      3264.0   4896.00   900.00  5796.00      2844.00  2844.00
-exchange+video+cloud       2208.0   3312.00  2850.00  6162.00      2478.00  3846.00
-video+cloud                3264.0   4896.00  1650.00  6546.00      2094.00  3102.00
-exchange                   3760.0   5640.00  1200.00  6840.00      1800.00  1800.00
-exchange+cloud             3760.0   5640.00  1950.00  7590.00      1050.00  2058.00
-none                       5760.0   8640.00     0.00  8640.00         0.00     0.00
-cloud                      5760.0   8640.00   750.00  9390.00      -750.00   258.00
+offers                billed Mbps  upstream     fees    total  sure saving  at most  overfull
+exchange+video             2208.0   3312.00  2100.00  5412.00      3228.00  3588.00         0
+video                      3264.0   4896.00   900.00  5796.00      2844.00  2844.00         0
+exchange+video+cloud       2208.0   3312.00  2850.00  6162.00      2478.00  3846.00         0
+video+cloud                3264.0   4896.00  1650.00  6546.00      2094.00  3102.00         0
+exchange                   3760.0   5640.00  1200.00  6840.00      1800.00  1800.00        13
+exchange+cloud             3760.0   5640.00  1950.00  7590.00      1050.00  2058.00        13
+none                       5760.0   8640.00     0.00  8640.00         0.00     0.00         0
+cloud                      5760.0   8640.00   750.00  9390.00      -750.00   258.00         0
+Overfull counts the intervals in which an offer may get more than its capacity. Routers drop the excess unless you steer it to the upstream.
 
 Peak traffic in Mbps, averaged over the 2 busiest intervals
 offers                exchange   video  cloud  upstream  overflow  unsure   total
@@ -42,6 +43,7 @@ block            may go to           peak Mbps
 - **Unsure** traffic is in a measured block that the routes split between links. The total and the **sure saving** suppose that the upstream carries all of it. Measuring those blocks in smaller parts settles it.
 - **At most** is a ceiling on the saving, if the unsure traffic used the spare room of the offers that may get it.
 - **Overflow** is routed to an offer that has no room for it, and is billed as upstream traffic.
+- **Overfull** counts the intervals, out of all those in the file, in which some offer may get more than its capacity: its sure traffic, plus all the unsure traffic that may go to it. Check it before you buy, since the overflow column only averages the busiest intervals.
 
 | File | Columns | Each row is |
 |-|-|-|

@@ -33,6 +33,7 @@ pub data Loads {
   overflow: Int,       // is routed to an offer that has no room for it
   unsure: Int,         // is in a block that's split between links
   movable: Int,        // the offers could carry no more of `unsure` than this
+  is_overfull: Bool,   // some offer may get more than its capacity
 }
 
 pub fn Loads.parts(self) -> List<Int> { @carried + [@upstream, @overflow, @unsure] }
@@ -107,7 +108,7 @@ pub fn Interval.reroute(self, destinations: [Destination], capacities: [ByteCoun
     }
   }
 
-  var carried = List<Int>(), overflow = 0, movable = 0
+  var carried = List<Int>(), overflow = 0, movable = 0, is_overfull = false
   for id, capacity in capacities {
     invariant carried.size == id and carried.sum() + overflow == sure[..id].sum()
 
@@ -115,9 +116,10 @@ pub fn Interval.reroute(self, destinations: [Destination], capacities: [ByteCoun
     carried.push(fitting)
     overflow += sure[id] - fitting
     movable += min(min(possible[id], capacity - fitting), unsure - movable)
+    if sure[id] + possible[id] > capacity { is_overfull = true }
   }
 
-  Loads { carried, upstream, overflow, unsure, movable }
+  Loads { carried, upstream, overflow, unsure, movable, is_overfull }
 }
 
 // The bytes in the measured blocks that pass the test.

@@ -10,7 +10,15 @@ test "each byte goes to one place, and what doesn't fit overflows" {
     [100, 9],
   )
 
-  expect loads == Loads { carried: [100, 9], upstream: 4, overflow: 20, unsure: 0, movable: 0 }
+  expect loads == Loads {
+    carried: [100, 9],
+    upstream: 4,
+    overflow: 20,
+    unsure: 0,
+    movable: 0,
+    is_overfull: true,
+  }
+
   expect loads.billed() == 24
 }
 
@@ -22,6 +30,13 @@ test "unsure traffic is billed, and at best fills an offer's spare room" {
 test "unsure traffic that either offer could carry is saved once at best" {
   loads = rerouted([(:unsure([:offer(0), :offer(1)]), 50), (:sure(:upstream), 80)], [100, 100])
   expect loads.billed() == 130 and loads.billed_at_best() == 80
+}
+
+test "all of a split block counts against each offer that gets a part, and no other" {
+  split = Destination.unsure([:offer(0), :offer(1)])
+  expect not rerouted([(:sure(:offer(1)), 20), (split, 50)], [50, 70, 0]).is_overfull
+  expect rerouted([(:sure(:offer(1)), 20), (split, 50)], [49, 70, 0]).is_overfull
+  expect rerouted([(:sure(:offer(1)), 20), (split, 50)], [50, 69, 0]).is_overfull
 }
 
 test "the largest total is exact, and one more byte is refused" {

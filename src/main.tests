@@ -37,11 +37,12 @@ test "the report, as worked out by hand" with scenarios {
     1 interval of 300 s, starting from 2026-11-01T23:00:00Z to 2026-11-01T23:00:00Z
 
     Monthly cost in R$, cheapest first, with the upstream billed at percentile 95
-    offers       billed Mbps  upstream   fees   total  sure saving  at most
-    wide                35.0     70.00  30.00  100.00       170.00   170.00
-    wide+narrow         45.0     90.00  50.50  140.50       129.50   149.50
-    narrow              85.0    170.00  20.50  190.50        79.50    79.50
-    none               135.0    270.00   0.00  270.00         0.00     0.00
+    offers       billed Mbps  upstream   fees   total  sure saving  at most  overfull
+    wide                35.0     70.00  30.00  100.00       170.00   170.00         1
+    wide+narrow         45.0     90.00  50.50  140.50       129.50   149.50         1
+    narrow              85.0    170.00  20.50  190.50        79.50    79.50         1
+    none               135.0    270.00   0.00  270.00         0.00     0.00         0
+    Overfull counts the intervals in which an offer may get more than its capacity. Routers drop the excess unless you steer it to the upstream.
 
     Peak traffic in Mbps, averaged over the 1 busiest interval
     offers        wide  narrow  upstream  overflow  unsure  total
@@ -70,10 +71,202 @@ test "peak traffic is the average of the intervals at or above the billed level"
   with_tool(() => {
     write_file("traffic", rows)
     lines = printed_by("{usual} --percentile 50 --interval-seconds 3600")
-    expect lines[4] == "wide 10.0 20.00 30.00 50.00 70.00 90.00"
+    expect lines[4] == "wide 10.0 20.00 30.00 50.00 70.00 90.00 0"
     expect lines[9] == "Peak traffic in Mbps, averaged over the 3 busiest intervals"
     expect lines[11] == "wide 61.7 0.0 0.0 0.0 11.7 73.3"
     expect lines[18] == "2001:db8::/32 wide, upstream 11.7"
+  })
+}
+
+test "a link that's too small in a quiet interval is overfull" with scenarios {
+  rows = """
+    interval,block,bytes
+    2026-11-01T03:00:00Z,10.1.0.0/16,15000000000
+    2026-11-01T03:05:00Z,10.1.0.0/16,3000000000
+    2026-11-01T03:05:00Z,192.0.2.0/24,18750000000
+    """
+
+  stdout = """
+    2 intervals of 300 s, starting from 2026-11-01T03:00:00Z to 2026-11-01T03:05:00Z
+
+    Monthly cost in R$, cheapest first, with the upstream billed at percentile 95
+    offers  billed Mbps  upstream   fees    total  sure saving  at most  overfull
+    cloud         500.0   1000.00  50.00  1050.00       110.00   110.00         1
+    none          580.0   1160.00   0.00  1160.00         0.00     0.00         0
+    Overfull counts the intervals in which an offer may get more than its capacity. Routers drop the excess unless you steer it to the upstream.
+
+    Peak traffic in Mbps, averaged over the 1 busiest interval
+    offers  cloud  upstream  overflow  unsure  total
+    cloud    80.0     500.0       0.0     0.0  580.0
+    none      0.0     580.0       0.0     0.0  580.0
+
+    Every measured block can be assigned confidently.
+
+    """
+
+  with_tool(() => {
+    write_file("offers", "name,monthly_price,capacity_mbps\ncloud,50,100\n")
+    write_file("routes", "link,block\ncloud,10.0.0.0/8\n")
+    write_file("traffic", rows)
+    expect run_command(usual) == CommandResult { stdout }
+  })
+}
+
+test "an exactly full link isn't overfull, but one with a byte more is" with scenarios {
+  rows = """
+    interval,block,bytes
+    2026-11-01T03:00:00Z,10.1.0.0/16,3750000000
+    2026-11-01T03:00:00Z,10.2.0.0/16,3750000001
+    2026-11-01T03:00:00Z,192.0.2.0/24,11250000000
+    2026-11-01T03:05:00Z,10.1.0.0/16,3750000000
+    2026-11-01T03:05:00Z,10.2.0.0/16,3750000000
+    2026-11-01T03:05:00Z,192.0.2.0/24,11250000000
+    """
+
+  stdout = """
+    2 intervals of 300 s, starting from 2026-11-01T03:00:00Z to 2026-11-01T03:05:00Z
+
+    Monthly cost in R$, cheapest first, with the upstream billed at percentile 95
+    offers    billed Mbps  upstream    fees    total  sure saving  at most  overfull
+    ix+video        300.0    600.00  110.00   710.00       290.00   290.00         1
+    ix              400.0    800.00   50.00   850.00       150.00   150.00         0
+    video           400.0    800.00   60.00   860.00       140.00   140.00         1
+    none            500.0   1000.00    0.00  1000.00         0.00     0.00         0
+    Overfull counts the intervals in which an offer may get more than its capacity. Routers drop the excess unless you steer it to the upstream.
+
+    Peak traffic in Mbps, averaged over the 1 busiest interval
+    offers       ix  video  upstream  overflow  unsure  total
+    ix+video  100.0  100.0     300.0       0.0     0.0  500.0
+    ix        100.0    0.0     400.0       0.0     0.0  500.0
+    video       0.0  100.0     400.0       0.0     0.0  500.0
+    none        0.0    0.0     500.0       0.0     0.0  500.0
+
+    Every measured block can be assigned confidently.
+
+    """
+
+  with_tool(() => {
+    write_file("offers", "name,monthly_price,capacity_mbps\nix,50,100\nvideo,60,100\n")
+    write_file("routes", "link,block\nix,10.1.0.0/16\nvideo,10.2.0.0/16\n")
+    write_file("traffic", rows)
+    expect run_command(usual) == CommandResult { stdout }
+  })
+}
+
+test "an interval counts once, however many offers are overfull in it" with scenarios {
+  rows = """
+    interval,block,bytes
+    2026-11-01T03:00:00Z,10.1.0.0/16,5625000000
+    2026-11-01T03:00:00Z,10.2.0.0/16,5625000000
+    2026-11-01T03:05:00Z,10.1.0.0/16,5625000000
+    2026-11-01T03:05:00Z,10.2.0.0/16,375000000
+    2026-11-01T03:10:00Z,10.1.0.0/16,375000000
+    2026-11-01T03:10:00Z,10.2.0.0/16,5625000000
+    2026-11-01T03:15:00Z,10.1.0.0/16,375000000
+    2026-11-01T03:15:00Z,10.2.0.0/16,375000000
+    """
+
+  stdout = """
+    4 intervals of 300 s, starting from 2026-11-01T03:00:00Z to 2026-11-01T03:15:00Z
+
+    Monthly cost in R$, cheapest first, with the upstream billed at percentile 95
+    offers    billed Mbps  upstream    fees   total  sure saving  at most  overfull
+    ix+video        100.0    200.00  110.00  310.00       290.00   290.00         3
+    ix              200.0    400.00   50.00  450.00       150.00   150.00         2
+    video           200.0    400.00   60.00  460.00       140.00   140.00         2
+    none            300.0    600.00    0.00  600.00         0.00     0.00         0
+    Overfull counts the intervals in which an offer may get more than its capacity. Routers drop the excess unless you steer it to the upstream.
+
+    Peak traffic in Mbps, averaged over the 1 busiest interval
+    offers       ix  video  upstream  overflow  unsure  total
+    ix+video  100.0  100.0       0.0     100.0     0.0  300.0
+    ix        100.0    0.0     150.0      50.0     0.0  300.0
+    video       0.0  100.0     150.0      50.0     0.0  300.0
+    none        0.0    0.0     300.0       0.0     0.0  300.0
+
+    Every measured block can be assigned confidently.
+
+    """
+
+  with_tool(() => {
+    write_file("offers", "name,monthly_price,capacity_mbps\nix,50,100\nvideo,60,100\n")
+    write_file("routes", "link,block\nix,10.1.0.0/16\nvideo,10.2.0.0/16\n")
+    write_file("traffic", rows)
+    expect run_command(usual) == CommandResult { stdout }
+  })
+}
+
+test "unsure traffic can make an offer overfull" with scenarios {
+  rows = """
+    interval,block,bytes
+    2026-11-01T03:00:00Z,2001:db8::/48,2625000000
+    2026-11-01T03:00:00Z,2001:db8::/32,1500000000
+    2026-11-01T03:05:00Z,2001:db8::/48,2625000000
+    2026-11-01T03:05:00Z,2001:db8::/32,1125000000
+    """
+
+  stdout = """
+    2 intervals of 300 s, starting from 2026-11-01T03:00:00Z to 2026-11-01T03:05:00Z
+
+    Monthly cost in R$, cheapest first, with the upstream billed at percentile 95
+    offers  billed Mbps  upstream   fees   total  sure saving  at most  overfull
+    ix             40.0     80.00  50.00  130.00        90.00   150.00         1
+    none          110.0    220.00   0.00  220.00         0.00     0.00         0
+    Overfull counts the intervals in which an offer may get more than its capacity. Routers drop the excess unless you steer it to the upstream.
+
+    Peak traffic in Mbps, averaged over the 1 busiest interval
+    offers    ix  upstream  overflow  unsure  total
+    ix      70.0       0.0       0.0    40.0  110.0
+    none     0.0     110.0       0.0     0.0  110.0
+
+    Unsure blocks, which at least one combination splits between links
+    block          may go to     peak Mbps
+    2001:db8::/32  ix, upstream       40.0
+
+    """
+
+  with_tool(() => {
+    write_file("offers", "name,monthly_price,capacity_mbps\nix,50,100\n")
+    write_file("routes", "link,block\nix,2001:db8::/33\n")
+    write_file("traffic", rows)
+    expect run_command(usual) == CommandResult { stdout }
+  })
+}
+
+test "a block that two offers cover between them is unsure, and may fit in either" with scenarios {
+  rows = """
+    interval,block,bytes
+    2026-11-01T03:00:00Z,10.1.0.0/16,30000000000
+    """
+
+  stdout = """
+    1 interval of 300 s, starting from 2026-11-01T03:00:00Z to 2026-11-01T03:00:00Z
+
+    Monthly cost in R$, cheapest first, with the upstream billed at percentile 95
+    offers    billed Mbps  upstream    fees    total  sure saving  at most  overfull
+    none            800.0   1600.00    0.00  1600.00         0.00     0.00         0
+    ix              800.0   1600.00   50.00  1650.00       -50.00  1550.00         0
+    video           800.0   1600.00   50.00  1650.00       -50.00  1550.00         0
+    ix+video        800.0   1600.00  100.00  1700.00      -100.00  1500.00         0
+
+    Peak traffic in Mbps, averaged over the 1 busiest interval
+    offers     ix  video  upstream  overflow  unsure  total
+    none      0.0    0.0     800.0       0.0     0.0  800.0
+    ix        0.0    0.0       0.0       0.0   800.0  800.0
+    video     0.0    0.0       0.0       0.0   800.0  800.0
+    ix+video  0.0    0.0       0.0       0.0   800.0  800.0
+
+    Unsure blocks, which at least one combination splits between links
+    block        may go to            peak Mbps
+    10.1.0.0/16  ix, video, upstream      800.0
+
+    """
+
+  with_tool(() => {
+    write_file("offers", "name,monthly_price,capacity_mbps\nix,50,1000\nvideo,50,1000\n")
+    write_file("routes", "link,block\nix,10.1.0.0/17\nvideo,10.1.128.0/17\n")
+    write_file("traffic", rows)
+    expect run_command(usual) == CommandResult { stdout }
   })
 }
 
@@ -128,8 +321,8 @@ test "every row of any traffic file reaches the ledger" (case: Case) with scenar
 test "no offer pays off below the commit" with scenarios {
   with_tool(() => {
     lines = printed_by("{usual} --commit 200")
-    expect lines[4] == "none 135.0 400.00 0.00 400.00 0.00 0.00"
-    expect lines[5] == "narrow 85.0 400.00 20.50 420.50 -20.50 -20.50"
+    expect lines[4] == "none 135.0 400.00 0.00 400.00 0.00 0.00 0"
+    expect lines[5] == "narrow 85.0 400.00 20.50 420.50 -20.50 -20.50 1"
   })
 }
 

@@ -150,6 +150,14 @@ fn Case.billed(self, rows: [Row], bought: Combination) -> Int {
   @total(rows) - @shares(rows, bought)[..@names().size].sum()
 }
 
+// Whether an offer has no room for all the rows that it has a part of.
+fn Case.is_overfull(self, rows: [Row], bought: Combination) -> Bool {
+  bought.any(id => {
+    own = rows.filter(row => row.block.links(@advertised(), bought).has(:offer(id)))
+    @total(own) > @terms[id].capacity_mbps * @one_mbps()
+  })
+}
+
 // Drops the busiest intervals that are free, and takes the busiest of the rest.
 fn Case.level(self, levels: [Int]) -> Int {
   levels.sorted().reversed()[levels.size * (100 - @percentile) / 100]
@@ -197,15 +205,25 @@ fn Case.period(self) -> List<Text> {
 fn Case.costs(self, bills: [Bill]) -> List<Text> {
   var lines: List<Text> = [
     "Monthly cost in R$, cheapest first, with the upstream billed at percentile {@percentile}",
-    "offers billed Mbps upstream fees total sure saving at most",
+    "offers billed Mbps upstream fees total sure saving at most overfull",
   ]
 
   today = @bill([]).total
+  var is_any_overfull = false
   for bill in bills {
     (saving, at_most) = (today - bill.total, today - bill.total_at_best)
     amounts = [@charge(bill.level), bill.fees, bill.total, saving, at_most]
     money = amounts.map(centavos => decimal(centavos, 2))
-    lines.push("{name_of(bill.bought)} {@mbps(bill.level, 1)} {money.join(" ")}")
+    overfull = @intervals().count(rows => @is_overfull(rows, bill.bought))
+    if overfull > 0 { is_any_overfull = true }
+    lines.push("{name_of(bill.bought)} {@mbps(bill.level, 1)} {money.join(" ")} {overfull}")
+  }
+
+  if is_any_overfull {
+    lines.push(
+      "Overfull counts the intervals in which an offer may get more than its capacity."
+        + " Routers drop the excess unless you steer it to the upstream."
+    )
   }
 
   lines

@@ -54,7 +54,7 @@ fn costs(study: Study, estimates: [Estimate]) -> Text {
     else panic("buying nothing is one of the combinations")
 
   var rows: List<List<Text>> = [
-    ["offers", "billed Mbps", "upstream", "fees", "total", "sure saving", "at most"],
+    ["offers", "billed Mbps", "upstream", "fees", "total", "sure saving", "at most", "overfull"],
   ]
 
   for estimate in estimates {
@@ -66,11 +66,18 @@ fn costs(study: Study, estimates: [Estimate]) -> Text {
       "{estimate.cost}",
       "{today.cost - estimate.cost}",
       "{today.cost - estimate.cost_at_best}",
+      "{estimate.overfull_intervals}",
     ])
   }
 
   billed = "with the upstream billed at percentile {study.contract.percentile}"
-  section("Monthly cost in R$, cheapest first, {billed}", rows)
+  var text = section("Monthly cost in R$, cheapest first, {billed}", rows)
+  if estimates.any(estimate => estimate.overfull_intervals > 0) {
+    text.add("Overfull counts the intervals in which an offer may get more than its capacity. ")
+    text.add("Routers drop the excess unless you steer it to the upstream.\n")
+  }
+
+  text
 }
 
 fn busy_traffic(study: Study, estimates: [Estimate]) -> Text {

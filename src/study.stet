@@ -136,7 +136,8 @@ pub data Estimate {
   billed_level: Int,
   cost: Money,  // if the upstream carries all that's unsure
   cost_at_best: Money,
-  busy_parts: List<i128>,  // each of `Loads.parts`, added up over the busy intervals
+  busy_parts: List<i128>,    // each of `Loads.parts`, added up over the busy intervals
+  overfull_intervals: Size,  // out of all of them, and not just the busy ones
 }
 
 pub spec fn Study.fee_centavos(self, bought: Combination) -> Int {
@@ -204,6 +205,7 @@ fn Study.estimate(self, bought: Combination, busy: [Size]) -> Estimate {
     cost: billing.total([fees, @contract.charge(billed_level)]),
     cost_at_best: billing.total([fees, @contract.charge(best_level)]),
     busy_parts: add_up_parts(month, busy, @offers.size),
+    overfull_intervals: month.count(loads => loads.is_overfull),
   }
 }
 

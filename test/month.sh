@@ -26,7 +26,8 @@ awk 'BEGIN {
 
 "$PROGRAM" offers routes traffic --price 10 > report
 cheapest=$(sed -n 5p report | tr -s ' ')
-[ "$cheapest" = 'p1+p2+p3+p4+p5+p6+p7+p8+p9+p10+p11+p12 24.0 240.00 120.00 360.00 240.00 240.00' ]
+all=p1+p2+p3+p4+p5+p6+p7+p8+p9+p10+p11+p12
+[ "$cheapest" = "$all 24.0 240.00 120.00 360.00 240.00 240.00 $((31 * 288))" ]
 
 # With three of the offers, each row of the ledger adds up to the 60 Mbps that were measured.
 head -n 4 offers > three_offers

@@ -22,7 +22,7 @@ printf 'name,monthly_price,capacity_mbps\nix,50,100\n' > offers
 printf 'link,block\nix,10.0.0.0/8\n' > routes
 printf 'interval,block,bytes\n2026-11-01T23:00:00Z,10.1.0.0/16,3000000000\n' > traffic
 expect_exit 0 "$PROGRAM" offers routes traffic --price 2
-expect_text out 'ix              0.0      0.00  50.00   50.00       110.00   110.00'
+expect_text out 'ix              0.0      0.00  50.00   50.00       110.00   110.00         0'
 
 echo 'ix,::ffff:10.0.0.0/104' >> routes
 expect_exit 1 "$PROGRAM" offers routes traffic --price 2
