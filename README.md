@@ -58,7 +58,7 @@ block            may go to           peak Mbps
 | `--percentile N` | The percentile of the intervals that it bills | 95 |
 | `--interval-seconds N` | The length of each interval | 300 |
 | `--unsure N` | How many unsure blocks to list | 20 |
-| `--ledger` | Print CSV instead, with the exact bytes on each link for every combination and interval | |
+| `--ledger` | Print CSV instead, with the exact bytes on each link for every combination and interval. A warning of skipped intervals then goes to standard error | |
 
 It exits with 1 for wrong data, 2 for a wrong option or a file that can't be read, and 3 if output was lost. A closed pipe ends it with 141.
 

@@ -56,6 +56,7 @@ fn run(options: Options) {
 
   io.with_stdout(print => {
     if options.ledger {
+      if report.gap_warning(study) is some(warning) { io.print_error(warning) }
       report.ledger(study, print)
     } else {
       print(report.summary(study, traffic.blocks.values(), options.unsure))

@@ -314,7 +314,9 @@ test "the ledger accounts for every byte" with scenarios {
 test "every row of any traffic file reaches the ledger" (case: Case) with scenarios {
   with_tool(() => {
     for (name, text) in case.files() { write_file(name, text) }
-    expect run_command("{case.arguments()} --ledger") == CommandResult { stdout: case.ledger() }
+    stderr = case.warnings().map(line => "{line}\n").join("")
+    expect run_command("{case.arguments()} --ledger")
+      == CommandResult { stdout: case.ledger(), stderr }
   })
 }
 
@@ -331,6 +333,40 @@ test "a gap in the traffic gets a warning" with scenarios {
     write_file("traffic", "{traffic}\n2026-11-02T00:00:00Z,::/0,1")
     expect run_command(usual).stdout.contains("Warning: the file skips 11 intervals")
     expect not run_command("{usual} --interval-seconds 3600").stdout.contains("Warning")
+  })
+}
+
+test "the ledger warns of skipped intervals on standard error" with scenarios {
+  hourly = """
+    interval,block,bytes
+    2026-11-01T03:00:00Z,10.1.0.0/16,27000000000
+    2026-11-01T04:00:00Z,10.1.0.0/16,36000000000
+    """
+
+  without_offers = """
+    offers,interval,ix,upstream,overflow,unsure,total
+    none,2026-11-01T03:00:00Z,0,27000000000,0,0,27000000000
+    none,2026-11-01T04:00:00Z,0,36000000000,0,0,36000000000
+
+    """
+
+  with_tool(() => {
+    write_file("offers", "name,monthly_price,capacity_mbps\nix,50,100\n")
+    write_file("routes", "link,block\nix,10.0.0.0/8\n")
+    write_file("traffic", hourly)
+    expect run_command("{usual} --ledger") == CommandResult {
+      stdout: without_offers
+        + "ix,2026-11-01T03:00:00Z,3750000000,0,23250000000,0,27000000000\n"
+        + "ix,2026-11-01T04:00:00Z,3750000000,0,32250000000,0,36000000000\n",
+      stderr: "Warning: the file skips 11 intervals, which the estimates leave out."
+        + " Is --interval-seconds right?\n",
+    }
+
+    expect run_command("{usual} --interval-seconds 3600 --ledger") == CommandResult {
+      stdout: without_offers
+        + "ix,2026-11-01T03:00:00Z,27000000000,0,0,0,27000000000\n"
+        + "ix,2026-11-01T04:00:00Z,36000000000,0,0,0,36000000000\n",
+    }
   })
 }
 

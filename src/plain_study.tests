@@ -196,10 +196,16 @@ fn Case.period(self) -> List<Text> {
   starts = "{time.Timestamp.of(@start(first))} to {time.Timestamp.of(@start(last))}"
   heading =
     "{slots.size.with_noun("interval", "intervals")} of {@seconds} s, starting from {starts}"
-  skipped = last - first + 1 - slots.size
-  if skipped == 0 { return [heading] }
+  [heading] + @warnings()
+}
+
+// The lines that follow the summary's heading, and that the ledger prints on standard error.
+pub fn Case.warnings(self) -> List<Text> {
+  slots = @intervals().map(rows => Int(rows[0].slot))
+  skipped = slots[slots.size - 1] - slots[0] + 1 - slots.size
+  if skipped == 0 { return [] }
   warning = "Warning: the file skips {skipped.with_noun("interval", "intervals")}"
-  [heading, "{warning}, which the estimates leave out. Is --interval-seconds right?"]
+  ["{warning}, which the estimates leave out. Is --interval-seconds right?"]
 }
 
 fn Case.costs(self, bills: [Bill]) -> List<Text> {

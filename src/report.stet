@@ -39,14 +39,18 @@ fn period(study: Study) -> Text {
   (first, last) = (study.intervals[0].start, study.intervals[count - 1].start)
   var text = "{count.with_noun("interval", "intervals")} of {seconds} s, "
   text.add("starting from {Timestamp.of(first)} to {Timestamp.of(last)}\n")
-
-  missing = (last - first).seconds() / seconds + 1 - count
-  if missing > 0 {
-    text.add("Warning: the file skips {missing.with_noun("interval", "intervals")}, ")
-    text.add("which the estimates leave out. Is --interval-seconds right?\n")
-  }
-
+  if gap_warning(study) is some(warning) { text.add("{warning}\n") }
   text
+}
+
+// One line, if any intervals are missing between the first and the last.
+pub fn gap_warning(study: Study) -> Text? {
+  count = study.intervals.size
+  span = study.intervals[count - 1].start - study.intervals[0].start
+  missing = span.seconds() / study.contract.interval_seconds + 1 - count
+  if missing <= 0 { return none }
+  skips = "the file skips {missing.with_noun("interval", "intervals")}"
+  "Warning: {skips}, which the estimates leave out. Is --interval-seconds right?"
 }
 
 fn costs(study: Study, estimates: [Estimate]) -> Text {
