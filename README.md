@@ -40,6 +40,7 @@ block            may go to           peak Mbps
 198.18.192.0/18  exchange, upstream      245.0
 ```
 
+- **Billed Mbps** is the upstream's rate at the percentile, or the commit if that's more.
 - **Unsure** traffic is in a measured block that the routes split between links. The total and the **sure saving** suppose that the upstream carries all of it. Measuring those blocks in smaller parts settles it.
 - **At most** is a ceiling on the saving, if the unsure traffic used the spare room of the offers that may get it.
 - **Overflow** is routed to an offer that has no room for it, and is billed as upstream traffic.

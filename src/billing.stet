@@ -68,14 +68,17 @@ pub fn Contract.busy_level(self, levels: [Int]) -> Int {
   rising[rank - 1]
 }
 
+// The bytes in one interval at the rate that's paid for. A commit's may not fit in an Int.
+pub fn Contract.invoiced_bytes(self, busy_level: Int) -> i128 {
+  max(i128(busy_level), i128(@commit) * @bytes_per_mbps())
+}
+
 // Rounds once, to the nearest centavo.
 pub fn Contract.charge(self, busy_level: Int) -> Money {
   claim fails == (@centavos_for(busy_level) > Int.max_value())
   claim if succeeds { result.units == @centavos_for(busy_level) }
 
-  committed = i128(@commit) * @bytes_per_mbps()
-  billed = max(i128(busy_level), committed)
-  centavos = billed.mul_div(@price.units, @bytes_per_mbps() * 100, :half_up)
+  centavos = @invoiced_bytes(busy_level).mul_div(@price.units, @bytes_per_mbps() * 100, :half_up)
     else fail TooMuchMoney {}
   Reais.units(Int.of(centavos) else fail TooMuchMoney {})
 }

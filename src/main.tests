@@ -323,8 +323,49 @@ test "every row of any traffic file reaches the ledger" (case: Case) with scenar
 test "no offer pays off below the commit" with scenarios {
   with_tool(() => {
     lines = printed_by("{usual} --commit 200")
-    expect lines[4] == "none 135.0 400.00 0.00 400.00 0.00 0.00 0"
-    expect lines[5] == "narrow 85.0 400.00 20.50 420.50 -20.50 -20.50 1"
+    expect lines[4] == "none 200.0 400.00 0.00 400.00 0.00 0.00 0"
+    expect lines[5] == "narrow 200.0 400.00 20.50 420.50 -20.50 -20.50 1"
+  })
+}
+
+test "the billed rate is the commit if that's more, and the peak is still the traffic's"
+    with scenarios {
+  rows = """
+    interval,block,bytes
+    2026-11-01T03:00:00Z,10.1.0.0/16,8062500000
+    2026-11-01T03:00:00Z,192.0.2.0/24,3187500000
+    """
+
+  stdout = """
+    1 interval of 300 s, starting from 2026-11-01T03:00:00Z to 2026-11-01T03:00:00Z
+
+    Monthly cost in R$, cheapest first, with the upstream billed at percentile 95
+    offers  billed Mbps  upstream   fees   total  sure saving  at most  overfull
+    ix            200.0    400.00  50.00  450.00       150.00   150.00         0
+    none          300.0    600.00   0.00  600.00         0.00     0.00         0
+
+    Peak traffic in Mbps, averaged over the 1 busiest interval
+    offers     ix  upstream  overflow  unsure  total
+    ix      215.0      85.0       0.0     0.0  300.0
+    none      0.0     300.0       0.0     0.0  300.0
+
+    Every measured block can be assigned confidently.
+
+    """
+
+  with_tool(() => {
+    write_file("offers", "name,monthly_price,capacity_mbps\nix,50,1000\n")
+    write_file("routes", "link,block\nix,10.0.0.0/8\n")
+    write_file("traffic", rows)
+    expect run_command("{usual} --commit 200") == CommandResult { stdout }
+  })
+}
+
+test "the largest commit is shown exactly" with scenarios {
+  most = Int.max_value()
+  with_tool(() => {
+    lines = printed_by("offers routes traffic --price 0 --commit {most} --interval-seconds 2678400")
+    expect lines[4] == "none {most}.0 0.00 0.00 0.00 0.00 0.00 0"
   })
 }
 

@@ -222,7 +222,8 @@ fn Case.costs(self, bills: [Bill]) -> List<Text> {
     money = amounts.map(centavos => decimal(centavos, 2))
     overfull = @intervals().count(rows => @is_overfull(rows, bill.bought))
     if overfull > 0 { is_any_overfull = true }
-    lines.push("{name_of(bill.bought)} {@mbps(bill.level, 1)} {money.join(" ")} {overfull}")
+    rate = if bill.level < @commit * @one_mbps() { "{@commit}.0" } else { @mbps(bill.level, 1) }
+    lines.push("{name_of(bill.bought)} {rate} {money.join(" ")} {overfull}")
   }
 
   if is_any_overfull {

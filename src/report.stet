@@ -64,7 +64,7 @@ fn costs(study: Study, estimates: [Estimate]) -> Text {
   for estimate in estimates {
     rows.push([
       study.name_of(estimate.bought),
-      mbps(estimate.billed_level, 1, study.contract),
+      mbps(study.contract.invoiced_bytes(estimate.billed_level), 1, study.contract),
       "{estimate.cost - estimate.fees}",
       "{estimate.fees}",
       "{estimate.cost}",
