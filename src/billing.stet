@@ -70,6 +70,8 @@ pub fn Contract.busy_level(self, levels: [Int]) -> Int {
 
 // The bytes in one interval at the rate that's paid for. A commit's may not fit in an Int.
 pub fn Contract.invoiced_bytes(self, busy_level: Int) -> i128 {
+  claim result * 8 == max(busy_level * 8, @commit * @interval_seconds * 1_000_000)
+
   max(i128(busy_level), i128(@commit) * @bytes_per_mbps())
 }
 
@@ -78,7 +80,10 @@ pub fn Contract.charge(self, busy_level: Int) -> Money {
   claim fails == (@centavos_for(busy_level) > Int.max_value())
   claim if succeeds { result.units == @centavos_for(busy_level) }
 
-  centavos = @invoiced_bytes(busy_level).mul_div(@price.units, @bytes_per_mbps() * 100, :half_up)
+  billed = @invoiced_bytes(busy_level)
+  prove @centavos_for(busy_level)
+    == (billed * @price.units + 50 * @bytes_per_mbps()) / (100 * @bytes_per_mbps())
+  centavos = billed.mul_div(@price.units, @bytes_per_mbps() * 100, :half_up)
     else fail TooMuchMoney {}
   Reais.units(Int.of(centavos) else fail TooMuchMoney {})
 }

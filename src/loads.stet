@@ -76,6 +76,10 @@ pub fn Interval.reroute(self, destinations: [Destination], capacities: [ByteCoun
     min(possible_bytes(@samples, destinations, id), capacities[id] - result.carried[id])
   }))
 
+  claim result.is_overfull == any id, capacity in capacities {
+    sure_bytes(@samples, destinations, id) + possible_bytes(@samples, destinations, id) > capacity
+  }
+
   claim every carried in result.carried { carried >= 0 }
   claim result.upstream >= 0 and result.overflow >= 0 and 0 <= result.movable <= result.unsure
 
@@ -111,6 +115,7 @@ pub fn Interval.reroute(self, destinations: [Destination], capacities: [ByteCoun
   var carried = List<Int>(), overflow = 0, movable = 0, is_overfull = false
   for id, capacity in capacities {
     invariant carried.size == id and carried.sum() + overflow == sure[..id].sum()
+    invariant is_overfull == any done in 0..id { sure[done] + possible[done] > capacities[done] }
 
     fitting = min(capacity, sure[id])
     carried.push(fitting)

@@ -1,5 +1,5 @@
-// What a combination would really cost, if the address of every byte were known. Only proofs use
-// this.
+// What a combination would really carry and cost, if the address of every byte were known. Only
+// proofs use this.
 part proofs/real_traffic
 
 import ./billing { less_never_costs_more }
@@ -7,7 +7,7 @@ import ./blocks { Address }
 import ./coverage { Coverage }
 import ./loads { ByteCount, Loads, Sample, bytes_in }
 import ./routes { Combination, OfferId, link_for }
-import ./study { Study }
+import ./study { Study, unbought_offers_get_nothing }
 
 pub data Flow { address: Address, bytes: ByteCount }
 
@@ -38,6 +38,20 @@ pub spec fn could_be_interval(rows: [RealRow], study: Study, at: Int) -> Bool {
   interval = study.intervals.get(at) else return false
   rows.map(row => row.sample) == interval.samples
     and every row in rows { row.is_possible(study.coverage) }
+}
+
+// Whether each offer has room for all that's routed to it in every interval, wherever the traffic
+// is inside its blocks.
+pub spec fn always_fits(study: Study, bought: Combination) -> Bool {
+  opaque
+
+  every at: Int, rows: List<RealRow> {
+    if could_be_interval(rows, study, at) {
+      every id, offer in study.offers {
+        rows.sum(row => row.bytes_to(id, study.coverage, bought)) <= offer.capacity
+      }
+    }
+  }
 }
 
 // An offer takes what's routed to it until it's full.

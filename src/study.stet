@@ -5,7 +5,7 @@ import cores
 import ./billing { Contract, Money }
 import ./coverage { Coverage, Destination }
 import ./loads { ByteCount, Interval, Loads, bytes_in, other_parts, possible_bytes, sure_bytes }
-import ./real_traffic { cost_is_bounded, costs_between }
+import ./real_traffic { always_fits, cost_is_bounded, costs_between, traffic_fits }
 import ./routes { Combination, Link, OfferId, link_for }
 
 // `capacity` is for one interval.
@@ -45,6 +45,19 @@ pub spec fn Study.bytes_shared_by(self, link: Link, at: Int, bought: Combination
   )
 }
 
+// Whether a bought offer has no room for its own blocks, and all of those that it has a part of.
+pub spec fn Study.may_overfill(self, at: Int, bought: Combination) -> Bool {
+  opaque
+
+  require 0 <= at < @intervals.size
+
+  any id, offer in @offers {
+    bought.has(id)
+      and @bytes_won_by(:offer(id), at, bought) + @bytes_shared_by(:offer(id), at, bought)
+        > offer.capacity
+  }
+}
+
 // Says what each figure of `intervals[at]` has to be, given where each address is routed.
 pub spec fn Study.is_shared_out(self, loads: Loads, at: Int, bought: Combination) -> Bool {
   opaque
@@ -59,6 +72,7 @@ pub spec fn Study.is_shared_out(self, loads: Loads, at: Int, bought: Combination
     and loads.unsure == bytes_in(interval.samples, block => @coverage.is_split(block, bought))
     and loads.overflow == interval.total - loads.carried.sum() - loads.upstream - loads.unsure
     and loads.movable == min(loads.unsure, usable_room)
+    and loads.is_overfull == @may_overfill(at, bought)
     and every id, carried in loads.carried {
       carried == min(@offers[id].capacity, @bytes_won_by(:offer(id), at, bought))
     }
@@ -99,6 +113,10 @@ pub fn Study.reroute(self, bought: Combination) -> List<Loads> {
         and possible_bytes(samples, destinations, id) == @bytes_shared_by(:offer(id), at, bought)
     } by {
       sums_follow_routes(self, destinations, at, id, bought)
+    }
+
+    prove loads.is_overfull == @may_overfill(at, bought) by {
+      unbought_offers_get_nothing(self, at, bought)
     }
 
     sums_follow_routes(self, destinations, at, 0, bought)
@@ -163,6 +181,7 @@ pub spec fn Study.sums_up(self, estimate: Estimate, month: [Loads], busy: [Size]
 
   fees = @fee_centavos(estimate.bought)
   estimate.fees.units == fees
+    and estimate.overfull_intervals == month.count(loads => loads.is_overfull)
     and @contract.bills_at(estimate.billed_level, month.map(loads => loads.left_over()))
     and estimate.cost.units == fees + @contract.centavos_for(estimate.billed_level)
     and (any level: Int {
@@ -187,6 +206,7 @@ fn Study.estimate(self, bought: Combination, busy: [Size]) -> Estimate {
   }
 
   claim if succeeds { @is_peak_traffic(result.busy_parts, busy, bought) }
+  claim if succeeds and result.overfull_intervals == 0 { always_fits(self, bought) }
 
   month = @reroute(bought)
   fees = billing.total(bought.map(id => @offers[id].monthly_price))
@@ -196,6 +216,7 @@ fn Study.estimate(self, bought: Combination, busy: [Size]) -> Estimate {
   best_level = @contract.busy_level(month.map(loads => loads.billed_at_best()))
   prove month.map(loads => loads.billed()) == month.map(loads => loads.left_over())
   proof cost_is_bounded(self, bought, month, best_level, billed_level)
+  proof traffic_fits(self, bought, month)
   prove every at, loads in month { loads.exact_parts().sum() == @intervals[at].total }
 
   Estimate {
@@ -235,7 +256,16 @@ pub fn Study.estimates(self) -> List<Estimate> {
     }
   }
 
-  // **Each figure is exact,** since far too wide a range would meet the claim above.
+  // **If no interval is counted as overfull, no offer ever gets more than its capacity,** wherever
+  // the traffic really is.
+  claim if succeeds {
+    every estimate in result {
+      if estimate.overfull_intervals == 0 { always_fits(self, estimate.bought) }
+    }
+  }
+
+  // **Each figure is exact,** since far too wide a range or too high a count would meet the claims
+  // above.
   claim if succeeds {
     every estimate in result {
       @sums_up(estimate, @reroute(estimate.bought), @busy_intervals())

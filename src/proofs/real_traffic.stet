@@ -1,4 +1,4 @@
-// Why the real traffic and its cost are between the two estimates.
+// Why the real traffic and its cost are between the two estimates, and when it fits the offers.
 part of real_traffic
 
 // What an offer really gets from the blocks that are split.
@@ -158,7 +158,29 @@ pub proof fn cost_is_bounded(
   }
 }
 
-// `costs_between` would say nothing if no rows were possible.
+pub proof fn traffic_fits(study: Study, bought: Combination, estimated: [Loads]) {
+  require estimated.size == study.intervals.size
+  require every at, loads in estimated { study.is_shared_out(loads, at, bought) }
+  claim if estimated.count(loads => loads.is_overfull) == 0 { always_fits(study, bought) }
+
+  prove every at: Int, rows: List<RealRow> {
+    if could_be_interval(rows, study, at) and not estimated[at].is_overfull {
+      every id, offer in study.offers {
+        rows.sum(row => row.bytes_to(id, study.coverage, bought)) <= offer.capacity
+      }
+    }
+  } by {
+    prove not study.may_overfill(at, bought)
+    unbought_offers_get_nothing(study, at, bought)
+    prove every id, offer in study.offers {
+      rows.sum(row => row.bytes_to(id, study.coverage, bought)) <= offer.capacity
+    } by {
+      offer_gets_its_blocks(rows, id, study, at, bought)
+    }
+  }
+}
+
+// `costs_between` and `always_fits` would say nothing if no rows were possible.
 pub proof fn first_addresses_are_possible(study: Study, at: Int) {
   require 0 <= at < study.intervals.size
   require every sample in study.intervals[at].samples { sample.block < study.coverage.blocks.size }

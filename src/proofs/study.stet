@@ -43,6 +43,20 @@ proof fn won_is_covered(study: Study, at: Int, id: OfferId, bought: Combination)
   }
 }
 
+pub proof fn unbought_offers_get_nothing(study: Study, at: Int, bought: Combination) {
+  require 0 <= at < study.intervals.size
+  claim every id in 0..study.offers.size {
+    bought.has(id)
+      or study.bytes_won_by(:offer(id), at, bought) + study.bytes_shared_by(:offer(id), at, bought)
+        == 0
+  } by {
+    won_is_covered(study, at, id, bought)
+    prove if not bought.has(id) {
+      every block: Int { not study.coverage.reaches(block, :offer(id), bought) }
+    }
+  }
+}
+
 spec fn pair_shares(study: Study, block: Int, link: Link, first: OfferId, second: OfferId) -> Bool {
   opaque
 
