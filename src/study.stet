@@ -105,7 +105,6 @@ pub fn Study.reroute(self, bought: Combination) -> List<Loads> {
   destinations = List.filled_by(@coverage.blocks.size, at => @coverage.destination(at, bought))
   capacities = @offers.map(offer => offer.capacity)
   month = @intervals.map(interval => interval.reroute(destinations, capacities))
-  prove every at, destination in destinations { @coverage.goes_to(at, destination, bought) }
   prove every at, loads in month { @is_shared_out(loads, at, bought) } by {
     samples = @intervals[at].samples
     prove every id in 0..@offers.size {

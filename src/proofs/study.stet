@@ -51,9 +51,6 @@ pub proof fn unbought_offers_get_nothing(study: Study, at: Int, bought: Combinat
         == 0
   } by {
     won_is_covered(study, at, id, bought)
-    prove if not bought.has(id) {
-      every block: Int { not study.coverage.reaches(block, :offer(id), bought) }
-    }
   }
 }
 
