@@ -73,6 +73,7 @@ For any routes, traffic, contract and combination, once they've been read, and u
 - **An offer carries its sure traffic, up to its capacity, and nothing else.** It carries nothing from a block that it only partly covers, and nothing at all unless it's bought.
 - **You'd pay no more than the total,** however each row's bytes are spread over the addresses of its block, and no less than the cost behind "at most". What you'd really pay is defined in src/real_traffic.stet. It supposes that traffic follows the routes, and that a full link's overflow goes to the upstream.
 - **The total is exactly the fees plus the charge for what no offer surely carries.** The cost behind "at most" is the same, once each offer has filled its spare room with unsure traffic that it may get.
+- **If overfull is 0, no offer gets more than its capacity in any interval,** however each row's bytes are spread over the addresses of its block. The count is of just the intervals in which some bought offer's sure traffic, plus all of the split blocks that it has a part of, is more than its capacity.
 - **The unsure blocks are just those that some combination splits,** each with the links that get a part.
 - The percentile of a series is the lowest level that that share of its intervals stays within. The charge for a level is the price of its rate, or of the commit if that's more, rounded half up to the centavo. The fees are the bought offers' prices, and the cheapest combination comes first.
 - The busy intervals are just those at or above the level that's billed with no offers. The peak bytes add up to their traffic, and an offer's are what it carries in them. The same goes for the upstream, overflow and unsure bytes.
@@ -83,13 +84,14 @@ The proofs are about the runs that give an answer. That a valid input gets one i
 That a block from the Go code is no longer than its family's addresses, and has no bits set past its length. The program panics otherwise. The proofs take the Go code's word for a block's family, address and length.
 
 ## What's only tested
-- **From the files to the output.** Generated files and options go through the whole command, and every line of the ledger and the summary is compared with a slow model's (src/plain_study.tests). These have up to 3 offers, 6 intervals and 16 rows of both families. With the examples, that's all that checks reading the files and options, turning capacities into bytes, bytes into rates and costs into savings, the unsure blocks' rates and order, the order of equal costs, and printing.
+- **From the files to the output.** Generated files and options go through the whole command, and every line of the ledger and the summary is compared with a slow model's (src/plain_study.tests). These have up to 3 offers, 6 intervals and 16 rows of both families. With the examples, that's all that checks reading the files and options, turning capacities into bytes, bytes into rates and costs into savings, the unsure blocks' rates and order, the order of equal costs, showing the commit as the billed rate, the warning of skipped intervals, the line that explains overfull, and printing.
 - **The Go code,** on generated blocks of every length in both families, its refusal of mixed forms, and the block that it advises instead.
 - That both estimates are the real cost if single addresses are measured. Otherwise they're only bounds, which the real cost can't always reach.
 - That every combination is listed once, for each number of offers up to 12.
 - That wrong rows and options are refused, by examples and damaged files.
 - That columns are found in any order and spacing.
 - That deeply nested or repeated routes don't multiply the memory that's needed.
+- That the ledger's warning comes before its CSV.
 - A whole month with 12 offers, through the built program.
 
 NOTES.md has the assumptions behind the estimates.
