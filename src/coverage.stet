@@ -2,6 +2,7 @@
 // and nobody knows which piece the traffic was in.
 import ./blocks { Address, Block, Span }
 import ./netip { Family }
+import ./offer_set { OfferSet }
 import ./routes { Combination, Link, Match, OfferId, Route, best_match, is_most_specific, link_for }
 
 // For each piece of a block, the routes that match its addresses. Pieces that are alike are kept
@@ -156,6 +157,18 @@ pub fn Coverage.destination(self, at: Size, bought: Combination) -> Destination 
   prove @reaches(at, links[0], bought)
   prove if links.size > 1 { links[0] != links[1] and @reaches(at, links[1], bought) }
   if links is [link] { :sure(link) } else { :unsure(links) }
+}
+
+// The other bought offers that would win every address of `blocks[at]`, if each were bought alone.
+pub fn Coverage.fallbacks(self, at: Size, owner: OfferId, bought: Combination) -> OfferSet {
+  require at < @blocks.size
+
+  var found = OfferSet()
+  for id in bought {
+    if id != owner and @destination(at, [id]) is :sure(:offer(_)) { found = found.plus(id) }
+  }
+
+  found
 }
 
 proof fn best_match_is_real(

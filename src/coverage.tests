@@ -83,6 +83,38 @@ test "it agrees with looking up every address" (
   }
 }
 
+test "a fallback is bought, and covers the whole block without losing any of it to the upstream" {
+  routes = [
+    route(:offer(0), "10.0.0.0/25"),
+    route(:offer(0), "10.0.0.128/25"),
+    route(:upstream, "10.0.0.128/25"),
+    route(:offer(1), "10.0.0.0/25"),  // covers only half
+    route(:offer(2), "10.0.0.0/24"),  // loses half to the upstream
+    route(:offer(11), "10.0.0.0/8"),
+    route(:offer(11), "10.0.0.128/25"),  // wins the tie with the upstream
+  ]
+
+  coverage = Coverage.new(routes, [Block.parse("10.0.0.0/24")])
+  expect coverage.fallbacks(0, 0, [0, 1, 2, 11]) == OfferSet().plus(11)
+  expect coverage.fallbacks(0, 0, [0, 1, 2]).is_empty()
+}
+
+test "fallbacks agree with looking up every address" (
+  advertised: List<(Owner, Small)>,
+  measured: Small,
+  scale: Scale,
+) {
+  coverage = Coverage.new(
+    advertised.map(((owner, block)) => route(link_of(owner), block.written(scale))),
+    [Block.parse(measured.written(scale))],
+  )
+
+  fallbacks = coverage.fallbacks(0, 1, [0, 1, 2])
+  for id in 0..3 {
+    expect fallbacks.has(id) == (id != 1 and measured.links(advertised, [id]) == [:offer(id)])
+  }
+}
+
 // Like `destination_of`, but fails if that takes more memory than ten or so copies of the routes.
 fn frugal_destination_of(text: Str, routes: List<Route>, bought: Combination) -> Destination {
   block = Block.parse(text)

@@ -6,11 +6,9 @@ import time
 import ./billing { Contract, Mbps, Money, Reais }
 import ./blocks { Block }
 import ./loads { ByteCount, Interval, Sample, other_parts }
+import ./offer_set { max_offers }
 import ./routes { Link, Route }
 import ./study { Offer }
-
-// Each offer doubles the number of combinations.
-const max_offers = 12
 
 pub data InvalidInput { message: Text }
 
