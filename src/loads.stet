@@ -1,6 +1,8 @@
 // Shares out one interval's traffic among the links.
 import ./coverage { Destination }
+import ./pools { Pools }
 import ./routes { OfferId }
+import ./steering { steer }
 
 pub type ByteCount = Int where it >= 0
 
@@ -33,6 +35,7 @@ pub data Loads {
   overflow: Int,       // is routed to an offer that has no room for it
   unsure: Int,         // is in a block that's split between links
   movable: Int,        // the offers could carry no more of `unsure` than this
+  steered: Int,        // of `carried` was moved from a full offer
   is_overfull: Bool,   // some offer may get more than its capacity
 }
 
@@ -56,7 +59,12 @@ pub fn Loads.billed(self) -> Int {
 pub fn Loads.billed_at_best(self) -> Int { @billed() - @movable }
 
 // There's a destination for each measured block, and a capacity for each offer.
-pub fn Interval.reroute(self, destinations: [Destination], capacities: [ByteCount]) -> Loads {
+pub fn Interval.reroute(
+  self,
+  destinations: [Destination],
+  capacities: [ByteCount],
+  pools: Pools,
+) -> Loads {
   // **Nothing is lost or counted twice.**
   claim result.carried.sum() + result.upstream + result.overflow + result.unsure == @total
 
@@ -112,6 +120,16 @@ pub fn Interval.reroute(self, destinations: [Destination], capacities: [ByteCoun
     }
   }
 
+  var steered = 0
+  if not pools.is_empty() {
+    room = List.filled_by(capacities.size, id => capacities[id] - sure[id])
+    for moved in steer(pools.parcels(@samples), room) {
+      sure[moved.pool.owner] -= moved.bytes
+      sure[moved.holder] += moved.bytes
+      steered += moved.bytes
+    }
+  }
+
   var carried = List<Int>(), overflow = 0, movable = 0, is_overfull = false
   for id, capacity in capacities {
     invariant carried.size == id and carried.sum() + overflow == sure[..id].sum()
@@ -124,7 +142,7 @@ pub fn Interval.reroute(self, destinations: [Destination], capacities: [ByteCoun
     if sure[id] + possible[id] > capacity { is_overfull = true }
   }
 
-  Loads { carried, upstream, overflow, unsure, movable, is_overfull }
+  Loads { carried, upstream, overflow, unsure, movable, steered, is_overfull }
 }
 
 // The bytes in the measured blocks that pass the test.

@@ -1,7 +1,14 @@
-fn rerouted(traffic: [(Destination, ByteCount)], capacities: [ByteCount]) -> Loads {
+import ./offer_set { OfferSet }
+import ./steering { Pool }
+
+fn rerouted(
+  traffic: [(Destination, ByteCount)],
+  capacities: [ByteCount],
+  pools: [Pool?] = [],
+) -> Loads {
   var interval = Interval(Moment.epoch())
   for block, (_, bytes) in traffic { interval.add(Sample { block, bytes }) }
-  interval.reroute(traffic.map(((destination, _)) => destination), capacities)
+  interval.reroute(traffic.map(((destination, _)) => destination), capacities, Pools(pools))
 }
 
 test "each byte goes to one place, and what doesn't fit overflows" {
@@ -16,6 +23,7 @@ test "each byte goes to one place, and what doesn't fit overflows" {
     overflow: 20,
     unsure: 0,
     movable: 0,
+    steered: 0,
     is_overfull: true,
   }
 
@@ -37,6 +45,22 @@ test "all of a split block counts against each offer that gets a part, and no ot
   expect not rerouted([(:sure(:offer(1)), 20), (split, 50)], [50, 70, 0]).is_overfull
   expect rerouted([(:sure(:offer(1)), 20), (split, 50)], [49, 70, 0]).is_overfull
   expect rerouted([(:sure(:offer(1)), 20), (split, 50)], [50, 69, 0]).is_overfull
+}
+
+test "steering keeps no room for unsure traffic, which can then overfill the receiver" {
+  traffic: List<(Destination, ByteCount)> = [
+    (:sure(:offer(0)), 30),
+    (:unsure([:offer(1), :upstream]), 50),
+    (:sure(:offer(0)), 30),
+  ]
+  pool = Pool { owner: 0, fallbacks: OfferSet().plus(1) }
+  pools: List<Pool?> = [pool, none, pool]
+
+  loads = rerouted(traffic, [20, 89], pools)
+  expect loads.parts() == [20, 40, 0, 0, 50] and loads.steered == 40
+  expect loads.movable == 49 and loads.is_overfull
+  expect not rerouted(traffic, [20, 90], pools).is_overfull
+  expect rerouted(traffic, [20, 35], pools).parts() == [20, 35, 0, 5, 50]
 }
 
 test "the largest total is exact, and one more byte is refused" {

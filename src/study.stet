@@ -5,8 +5,10 @@ import cores
 import ./billing { Contract, Money }
 import ./coverage { Coverage, Destination }
 import ./loads { ByteCount, Interval, Loads, bytes_in, other_parts, possible_bytes, sure_bytes }
+import ./pools { Pools }
 import ./real_traffic { always_fits, cost_is_bounded, costs_between, traffic_fits }
 import ./routes { Combination, Link, OfferId, link_for }
+import ./steering { Pool }
 
 // `capacity` is for one interval.
 pub data Offer { name: Text, monthly_price: Money, capacity: ByteCount }
@@ -16,7 +18,10 @@ pub data Study {
   offers: List<Offer>,
   coverage: Coverage,
   intervals: List<Interval>,
+  steered: List<OfferId> = [],  // the offers whose overflow can be moved
 } where intervals.size > 0
+
+pub fn Study.is_steering(self) -> Bool { not @steered.is_empty() }
 
 // Those with fewer offers come first.
 pub fn Study.combinations(self) -> List<Combination> {
@@ -104,7 +109,8 @@ pub fn Study.reroute(self, bought: Combination) -> List<Loads> {
 
   destinations = List.filled_by(@coverage.blocks.size, at => @coverage.destination(at, bought))
   capacities = @offers.map(offer => offer.capacity)
-  month = @intervals.map(interval => interval.reroute(destinations, capacities))
+  pools = @pools(destinations, bought)
+  month = @intervals.map(interval => interval.reroute(destinations, capacities, pools))
   prove every at, loads in month { @is_shared_out(loads, at, bought) } by {
     samples = @intervals[at].samples
     prove every id in 0..@offers.size {
@@ -131,6 +137,19 @@ pub fn Study.reroute(self, bought: Combination) -> List<Loads> {
   }
 
   month
+}
+
+fn Study.pools(self, destinations: [Destination], bought: Combination) -> Pools {
+  if not @is_steering() { return Pools([]) }
+  Pools(List.filled_by(destinations.size, at => @pool(at, destinations[at], bought)))
+}
+
+// A block can be steered if it's surely a named offer's, and has a fallback.
+fn Study.pool(self, block: Size, destination: Destination, bought: Combination) -> Pool? {
+  :sure(:offer(owner)) = destination else return none
+  if not @steered.has(owner) { return none }
+  fallbacks = @coverage.fallbacks(block, owner, bought)
+  if fallbacks.is_empty() { none } else { Pool { owner, fallbacks } }
 }
 
 // The positions of the intervals that are at or above the level that's billed with no offers.
