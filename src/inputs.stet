@@ -7,7 +7,7 @@ import ./billing { Contract, Mbps, Money, Reais }
 import ./blocks { Block }
 import ./loads { ByteCount, Interval, Sample, other_parts }
 import ./offer_set { max_offers }
-import ./routes { Link, Route }
+import ./routes { Link, OfferId, Route }
 import ./study { Offer }
 
 pub data InvalidInput { message: Text }
@@ -46,10 +46,10 @@ fn parse_block(text: Str) -> Block {
 data OfferRow { name: Text, monthly_price: Text, capacity_mbps: Mbps }
 OfferRow is csv.Csv
 
-pub fn read_offers(path: Path, contract: Contract) -> List<Offer> {
+pub fn read_offers(path: Path, contract: Contract, is_steering: Bool = false) -> List<Offer> {
   var offers = List<Offer>()
   each_row<OfferRow>(path, row => {
-    check_name(row.name)
+    check_name(row.name, is_steering)
     if offers.any(offer => offer.name == row.name) {
       fail invalid("\"{row.name}\" is listed twice")
     }
@@ -71,12 +71,14 @@ fn parse_price(text: Str) -> Money {
 }
 
 // The reports join names with a +, and put them beside words of their own.
-fn check_name(name: Str) {
+fn check_name(name: Str, is_steering: Bool) {
   if name.is_empty() or name.char_list().any(char => char == '+' or char.is_unsafe_to_print()) {
     fail invalid("a name can't be empty, or have a + or a control character")
   }
 
-  if other_parts.has(name) or name is "none" | "offers" | "interval" | "total" {
+  if other_parts.has(name)
+      or name is "none" | "offers" | "interval" | "total"
+      or (is_steering and name == "steered") {
     fail invalid("the name \"{name}\" is reserved")
   }
 }
@@ -94,10 +96,29 @@ pub fn read_routes(path: Path, offers: [Offer]) -> List<Route> {
 }
 
 fn link_named(name: Str, offers: [Offer]) -> Link {
-  if name == "upstream" { return :upstream }
-  id = offers.find_where(offer => offer.name == name)
+  if name == "upstream" { :upstream } else { :offer(offer_named(name, offers)) }
+}
+
+fn offer_named(name: Str, offers: [Offer]) -> OfferId {
+  offers.find_where(offer => offer.name == name)
     else fail invalid("there's no offer named \"{name}\"")
-  :offer(id)
+}
+
+// Reads names that are joined by a +, and returns their offers in the file's order.
+pub fn offers_named(option: Text?, offers: [Offer]) -> List<OfferId> {
+  names = option else return []
+  var named = List<OfferId>()
+  for name in names.split('+') {
+    if name.is_empty() {
+      fail invalid("name {named.size + 1} of \"{names}\" is empty")
+    }
+
+    id = offer_named(name, offers)
+    if named.has(id) { fail invalid("\"{name}\" is repeated") }
+    named.push(id)
+  }
+
+  named.sorted()
 }
 
 data TrafficRow { interval: Text, block: Text, bytes: ByteCount }

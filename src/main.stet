@@ -18,6 +18,7 @@ data Options {
   percentile: Percentile = 95,              // the percentile of the intervals that it bills
   interval_seconds: IntervalSeconds = 300,  // the length of each interval of traffic
   unsure: Size = 20,                        // how many of the unsure blocks to list
+  steer: Text?,                             // the offers whose overflow can be moved, joined by +
   ledger: Bool,                             // print the bytes on each link in each interval instead
 }
 
@@ -26,7 +27,8 @@ Options is cli.Cli {
   routes as "ROUTES",
   traffic as "TRAFFIC",
   price as "--price REAIS",
-  commit as "--commit MBPS"
+  commit as "--commit MBPS",
+  steer as "--steer NAMES"
 }
 
 type Failure { exit_code: u8, message: Text }
@@ -48,11 +50,16 @@ fn run(options: Options) {
     interval_seconds: options.interval_seconds,
   }
 
-  offers = load(options.offers, path => inputs.read_offers(path, contract))
+  is_steering = options.steer is not none
+  offers = load(options.offers, path => inputs.read_offers(path, contract, is_steering))
+  steered = inputs.offers_named(options.steer, offers) catch e {
+    fail Failure { exit_code: 2, message: "--steer: {e.message}" }
+  }
+
   routes = load(options.routes, path => inputs.read_routes(path, offers))
   traffic = load(options.traffic, path => inputs.read_traffic(path, contract))
   coverage = Coverage(routes, traffic.blocks.keys())
-  study = Study { contract, offers, coverage, intervals: take traffic.intervals }
+  study = Study { contract, offers, coverage, intervals: take traffic.intervals, steered }
 
   io.with_stdout(print => {
     if options.ledger {

@@ -467,3 +467,221 @@ test "a reader that goes away ends the tool with 141" with scenarios {
     expect process.wait_for_exit(1m) == 141
   })
 }
+
+test "steering is limited by the overflow, the blocks' bytes and the room" with scenarios {
+  advertised = """
+    link,block
+    video,10.1.0.0/16
+    video,10.2.0.0/16
+    ix,10.2.0.0/15
+    video,10.0.0.0/14
+    """
+
+  rows = """
+    interval,block,bytes
+    2026-11-01T03:00:00Z,10.1.0.0/16,2250000000
+    2026-11-01T03:00:00Z,10.2.0.0/16,2625000001
+    2026-11-01T03:05:00Z,10.1.0.0/16,5625000000
+    2026-11-01T03:05:00Z,10.2.0.0/16,750000000
+    2026-11-01T03:10:00Z,10.2.0.0/16,7125000000
+    2026-11-01T03:10:00Z,10.3.0.0/16,2250000000
+    2026-11-01T03:15:00Z,10.2.0.0/16,375000000
+    2026-11-01T03:15:00Z,10.3.0.0/16,5625000000
+    """
+
+  stdout = """
+    offers,interval,video,ix,upstream,overflow,unsure,total,steered
+    none,2026-11-01T03:00:00Z,0,0,4875000001,0,0,4875000001,0
+    none,2026-11-01T03:05:00Z,0,0,6375000000,0,0,6375000000,0
+    none,2026-11-01T03:10:00Z,0,0,9375000000,0,0,9375000000,0
+    none,2026-11-01T03:15:00Z,0,0,6000000000,0,0,6000000000,0
+    video,2026-11-01T03:00:00Z,3750000000,0,0,1125000001,0,4875000001,0
+    video,2026-11-01T03:05:00Z,3750000000,0,0,2625000000,0,6375000000,0
+    video,2026-11-01T03:10:00Z,3750000000,0,0,5625000000,0,9375000000,0
+    video,2026-11-01T03:15:00Z,3750000000,0,0,2250000000,0,6000000000,0
+    ix,2026-11-01T03:00:00Z,0,2625000001,2250000000,0,0,4875000001,0
+    ix,2026-11-01T03:05:00Z,0,750000000,5625000000,0,0,6375000000,0
+    ix,2026-11-01T03:10:00Z,0,3750000000,0,5625000000,0,9375000000,0
+    ix,2026-11-01T03:15:00Z,0,3750000000,0,2250000000,0,6000000000,0
+    video+ix,2026-11-01T03:00:00Z,3750000000,1125000001,0,0,0,4875000001,1125000001
+    video+ix,2026-11-01T03:05:00Z,3750000000,750000000,0,1875000000,0,6375000000,750000000
+    video+ix,2026-11-01T03:10:00Z,3750000000,3750000000,0,1875000000,0,9375000000,1500000000
+    video+ix,2026-11-01T03:15:00Z,375000000,3750000000,0,1875000000,0,6000000000,0
+
+    """
+
+  with_tool(() => {
+    write_file("offers", "name,monthly_price,capacity_mbps\nvideo,50,100\nix,50,100\n")
+    write_file("routes", advertised)
+    write_file("traffic", rows)
+    expect run_command("{usual} --steer video --ledger") == CommandResult { stdout }
+  })
+}
+
+test "full offers that compete for room move as much as they can" with scenarios {
+  advertised = """
+    link,block
+    a,10.1.0.0/16
+    b,10.2.0.0/16
+    x,10.1.0.0/16
+    x,10.2.0.0/16
+    y,10.1.0.0/16
+    """
+
+  rows = """
+    interval,block,bytes
+    2026-11-01T03:00:00Z,10.1.0.0/16,6000000000
+    2026-11-01T03:00:00Z,10.2.0.0/16,5250000000
+    """
+
+  stdout = """
+    offers,interval,a,b,x,y,upstream,overflow,unsure,total,steered
+    none,2026-11-01T03:00:00Z,0,0,0,0,11250000000,0,0,11250000000,0
+    a,2026-11-01T03:00:00Z,3750000000,0,0,0,5250000000,2250000000,0,11250000000,0
+    b,2026-11-01T03:00:00Z,0,3750000000,0,0,6000000000,1500000000,0,11250000000,0
+    x,2026-11-01T03:00:00Z,0,0,1875000000,0,0,9375000000,0,11250000000,0
+    y,2026-11-01T03:00:00Z,0,0,0,3000000000,5250000000,3000000000,0,11250000000,0
+    a+b,2026-11-01T03:00:00Z,3750000000,3750000000,0,0,0,3750000000,0,11250000000,0
+    a+x,2026-11-01T03:00:00Z,3750000000,0,1875000000,0,0,5625000000,0,11250000000,0
+    b+x,2026-11-01T03:00:00Z,0,3750000000,1875000000,0,0,5625000000,0,11250000000,0
+    a+y,2026-11-01T03:00:00Z,3750000000,0,0,2250000000,5250000000,0,0,11250000000,2250000000
+    b+y,2026-11-01T03:00:00Z,0,3750000000,0,3000000000,0,4500000000,0,11250000000,0
+    x+y,2026-11-01T03:00:00Z,0,0,1875000000,0,0,9375000000,0,11250000000,0
+    a+b+x,2026-11-01T03:00:00Z,3750000000,3750000000,1875000000,0,0,1875000000,0,11250000000,1875000000
+    a+b+y,2026-11-01T03:00:00Z,3750000000,3750000000,0,2250000000,0,1500000000,0,11250000000,2250000000
+    a+x+y,2026-11-01T03:00:00Z,3750000000,0,1875000000,2250000000,0,3375000000,0,11250000000,2250000000
+    b+x+y,2026-11-01T03:00:00Z,0,3750000000,1875000000,0,0,5625000000,0,11250000000,0
+    a+b+x+y,2026-11-01T03:00:00Z,3750000000,3750000000,1875000000,1875000000,0,0,0,11250000000,3750000000
+
+    """
+
+  with_tool(() => {
+    write_file("offers", "name,monthly_price,capacity_mbps\na,10,100\nb,10,100\nx,10,50\ny,10,80\n")
+    write_file("routes", advertised)
+    write_file("traffic", rows)
+    expect run_command("{usual} --steer b+a --ledger") == CommandResult { stdout }
+  })
+}
+
+test "traffic only moves to an offer that would win its whole block alone" with scenarios {
+  advertised = """
+    link,block
+    video,10.1.0.0/16
+    video,10.3.0.0/16
+    video,2001:db8::/32
+    video,10.4.0.0/17
+    video,10.4.128.0/17
+    video,172.16.0.0/17
+    video,172.16.128.0/17
+    ix,172.16.0.0/17
+    ix,10.0.0.0/8
+    upstream,10.2.0.0/15
+    ix,10.4.0.0/17
+    ix,10.4.128.0/17
+    upstream,10.4.0.0/16
+    """
+
+  rows = """
+    interval,block,bytes
+    2026-11-01T03:00:00Z,10.1.0.0/16,37500000
+    2026-11-01T03:00:00Z,10.3.0.0/16,75000000
+    2026-11-01T03:00:00Z,2001:db8::/32,150000000
+    2026-11-01T03:00:00Z,10.4.0.0/16,300000000
+    2026-11-01T03:00:00Z,172.16.0.0/16,600000000
+    """
+
+  stdout = """
+    offers,interval,video,ix,upstream,overflow,unsure,total,steered
+    none,2026-11-01T03:00:00Z,0,0,1162500000,0,0,1162500000,0
+    video,2026-11-01T03:00:00Z,0,0,0,1162500000,0,1162500000,0
+    ix,2026-11-01T03:00:00Z,0,337500000,225000000,0,600000000,1162500000,0
+    video+ix,2026-11-01T03:00:00Z,0,337500000,0,825000000,0,1162500000,337500000
+
+    """
+
+  with_tool(() => {
+    write_file("offers", "name,monthly_price,capacity_mbps\nvideo,50,0\nix,50,1000\n")
+    write_file("routes", advertised)
+    write_file("traffic", rows)
+    expect run_command("{usual} --steer video --ledger") == CommandResult { stdout }
+  })
+}
+
+test "the first offer listed receives first, and none sheds to make room" with scenarios {
+  terms = """
+    name,monthly_price,capacity_mbps
+    wide,10,30
+    near,10,100
+    video,10,100
+    """
+
+  advertised = """
+    link,block
+    wide,10.0.0.0/14
+    near,10.0.0.0/15
+    video,10.1.0.0/16
+    near,10.2.0.0/15
+    video,10.4.0.0/16
+    near,10.4.0.0/15
+    """
+
+  rows = """
+    interval,block,bytes
+    2026-11-01T03:00:00Z,10.1.0.0/16,5625000000
+    2026-11-01T03:05:00Z,10.4.0.0/16,5625000000
+    2026-11-01T03:05:00Z,10.2.0.0/16,3375000000
+    """
+
+  stdout = """
+    offers,interval,wide,near,video,upstream,overflow,unsure,total,steered
+    none,2026-11-01T03:00:00Z,0,0,0,5625000000,0,0,5625000000,0
+    none,2026-11-01T03:05:00Z,0,0,0,9000000000,0,0,9000000000,0
+    wide,2026-11-01T03:00:00Z,1125000000,0,0,0,4500000000,0,5625000000,0
+    wide,2026-11-01T03:05:00Z,1125000000,0,0,5625000000,2250000000,0,9000000000,0
+    near,2026-11-01T03:00:00Z,0,3750000000,0,0,1875000000,0,5625000000,0
+    near,2026-11-01T03:05:00Z,0,3750000000,0,0,5250000000,0,9000000000,0
+    video,2026-11-01T03:00:00Z,0,0,3750000000,0,1875000000,0,5625000000,0
+    video,2026-11-01T03:05:00Z,0,0,3750000000,3375000000,1875000000,0,9000000000,0
+    wide+near,2026-11-01T03:00:00Z,1125000000,3750000000,0,0,750000000,0,5625000000,1125000000
+    wide+near,2026-11-01T03:05:00Z,1125000000,3750000000,0,0,4125000000,0,9000000000,1125000000
+    wide+video,2026-11-01T03:00:00Z,1125000000,0,3750000000,0,750000000,0,5625000000,1125000000
+    wide+video,2026-11-01T03:05:00Z,1125000000,0,3750000000,0,4125000000,0,9000000000,0
+    near+video,2026-11-01T03:00:00Z,0,1875000000,3750000000,0,0,0,5625000000,1875000000
+    near+video,2026-11-01T03:05:00Z,0,3750000000,3750000000,0,1500000000,0,9000000000,375000000
+    wide+near+video,2026-11-01T03:00:00Z,1125000000,750000000,3750000000,0,0,0,5625000000,1875000000
+    wide+near+video,2026-11-01T03:05:00Z,0,3750000000,3750000000,0,1500000000,0,9000000000,375000000
+
+    """
+
+  with_tool(() => {
+    write_file("offers", terms)
+    write_file("routes", advertised)
+    write_file("traffic", rows)
+    expect run_command("{usual} --steer video+near --ledger") == CommandResult { stdout }
+  })
+}
+
+test "a name to steer that's empty, repeated or not an offer's is refused" with scenarios {
+  (names, problem) = each(
+    ("wide+search", `there's no offer named "search"`),
+    ("upstream", `there's no offer named "upstream"`),
+    ("Wide", `there's no offer named "Wide"`),
+    ("wide+narrow+wide", `"wide" is repeated`),
+    ("wide+", `name 2 of "wide+" is empty`),
+    ("", `name 1 of "" is empty`),
+  )
+
+  with_tool(() => {
+    expect run_command("{usual} --steer={names} {each("", "--ledger")}")
+      == CommandResult { exit_code: 2, stderr: "peering: --steer: {problem}\n" }
+  })
+}
+
+test "the name steered is only reserved with --steer" with scenarios {
+  stderr = "peering: offers: line 4: the name \"steered\" is reserved\n"
+  with_tool(() => {
+    write_file("offers", "{offers}steered,1,1\n")
+    expect run_command(usual).exit_code == 0
+    expect run_command("{usual} --steer wide") == CommandResult { exit_code: 1, stderr }
+  })
+}

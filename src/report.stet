@@ -21,13 +21,15 @@ pub fn summary(study: Study, spellings: [Text], most_unsure: Size) -> Text {
 // Prints CSV with the exact bytes on each link, for every combination and interval.
 pub fn ledger<E>(study: Study, print: fn([u8]) fails E) {
   var writer = csv.Writer.for_people(',', line_ending: :lf)
-  writer.write_row(["offers", "interval"] + part_names(study) + ["total"])
+  writer.write_row(["offers", "interval"] + traffic_columns(study))
   for bought in study.combinations() {
     name = study.name_of(bought)
     for at, loads in study.reroute(bought) {
       interval = study.intervals[at]
       parts = loads.parts().map(bytes => "{bytes}")
-      writer.write_row([name, "{Timestamp.of(interval.start)}"] + parts + ["{interval.total}"])
+      var row = [name, "{Timestamp.of(interval.start)}"] + parts + ["{interval.total}"]
+      if study.is_steering() { row.push("{loads.steered}") }
+      writer.write_row(row)
     }
 
     print(writer.take_text())
@@ -100,6 +102,12 @@ fn busy_traffic(study: Study, estimates: [Estimate]) -> Text {
 }
 
 fn part_names(study: Study) -> List<Text> { study.offers.map(offer => offer.name) + other_parts }
+
+fn traffic_columns(study: Study) -> List<Text> {
+  var names = part_names(study) + ["total"]
+  if study.is_steering() { names.push("steered") }
+  names
+}
 
 fn unsure_blocks(study: Study, spellings: [Text], most: Size) -> Text {
   unsure = study.unsure_blocks()
