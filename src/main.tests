@@ -685,3 +685,148 @@ test "the name steered is only reserved with --steer" with scenarios {
     expect run_command("{usual} --steer wide") == CommandResult { exit_code: 1, stderr }
   })
 }
+
+test "steering makes a small direct link worth buying" with scenarios {
+  advertised = """
+    link,block
+    video,10.1.0.0/16
+    exchange,10.1.0.0/16
+    exchange,10.2.0.0/16
+    """
+
+  rows = """
+    interval,block,bytes
+    2026-11-01T03:00:00Z,10.1.0.0/16,131250000000
+    2026-11-01T03:00:00Z,10.2.0.0/16,37500000000
+    2026-11-01T03:00:00Z,192.0.2.0/24,56250000000
+    """
+
+  stdout = """
+    1 interval of 300 s, starting from 2026-11-01T03:00:00Z to 2026-11-01T03:00:00Z
+    Steering the overflow of video
+
+    Monthly cost in R$, cheapest first, with the upstream billed at percentile 95
+    offers          billed Mbps  upstream     fees     total  sure saving  at most  from steering  overfull
+    video+exchange       1500.0   3000.00  2100.00   5100.00      6900.00  6900.00        3000.00         0
+    exchange             3000.0   6000.00  1200.00   7200.00      4800.00  4800.00           0.00         1
+    video                4000.0   8000.00   900.00   8900.00      3100.00  3100.00           0.00         1
+    none                 6000.0  12000.00     0.00  12000.00         0.00     0.00           0.00         0
+    Overfull counts the intervals in which an offer may get more than its capacity. Routers drop the excess unless you steer it to the upstream.
+
+    Peak traffic in Mbps, averaged over the 1 busiest interval
+    offers           video  exchange  upstream  overflow  unsure   total  steered
+    video+exchange  2000.0    2500.0    1500.0       0.0     0.0  6000.0   1500.0
+    exchange           0.0    3000.0    1500.0    1500.0     0.0  6000.0      0.0
+    video           2000.0       0.0    2500.0    1500.0     0.0  6000.0      0.0
+    none               0.0       0.0    6000.0       0.0     0.0  6000.0      0.0
+
+    Every measured block can be assigned confidently.
+
+    """
+
+  with_tool(() => {
+    write_file("offers", "name,monthly_price,capacity_mbps\nvideo,900,2000\nexchange,1200,3000\n")
+    write_file("routes", advertised)
+    write_file("traffic", rows)
+    expect run_command("{usual} --steer video") == CommandResult { stdout }
+  })
+}
+
+test "unsure traffic gets only the room that steering leaves, and may overfill it" with scenarios {
+  advertised = """
+    link,block
+    video,10.1.0.0/16
+    ix,10.1.0.0/16
+    ix,10.2.0.0/17
+    video,10.3.0.0/17
+    ix,10.3.0.0/16
+    """
+
+  rows = """
+    interval,block,bytes
+    2026-11-01T03:00:00Z,10.1.0.0/16,6375000000
+    2026-11-01T03:00:00Z,10.2.0.0/16,1875000000
+    2026-11-01T03:00:00Z,192.0.2.0/24,3750000000
+    2026-11-01T03:05:00Z,10.1.0.0/16,4500000000
+    2026-11-01T03:05:00Z,10.2.0.0/16,1875000000
+    2026-11-01T03:10:00Z,10.1.0.0/16,4500000000
+    2026-11-01T03:10:00Z,10.3.0.0/16,375000000
+    2026-11-01T03:15:00Z,10.1.0.0/16,3750000000
+    2026-11-01T03:15:00Z,10.2.0.0/16,1875000000
+    2026-11-01T03:25:00Z,10.1.0.0/16,1875000000
+    """
+
+  stdout = """
+    5 intervals of 300 s, starting from 2026-11-01T03:00:00Z to 2026-11-01T03:25:00Z
+    Warning: the file skips 1 interval, which the estimates leave out. Is --interval-seconds right?
+    Steering the overflow of video+ix
+
+    Monthly cost in R$, cheapest first, with the upstream billed at percentile 95
+    offers    billed Mbps  upstream    fees   total  sure saving  at most  from steering  overfull
+    video+ix        150.0    300.00  100.00  400.00       240.00   300.00         140.00         2
+    video           220.0    440.00   50.00  490.00       150.00   150.00           0.00         3
+    ix              220.0    440.00   50.00  490.00       150.00   150.00           0.00         4
+    none            320.0    640.00    0.00  640.00         0.00     0.00           0.00         0
+    Overfull counts the intervals in which an offer may get more than its capacity. Routers drop the excess unless you steer it to the upstream.
+
+    Peak traffic in Mbps, averaged over the 1 busiest interval
+    offers    video     ix  upstream  overflow  unsure  total  steered
+    video+ix  100.0   70.0     100.0       0.0    50.0  320.0     70.0
+    video     100.0    0.0     150.0      70.0     0.0  320.0      0.0
+    ix          0.0  100.0     100.0      70.0    50.0  320.0      0.0
+    none        0.0    0.0     320.0       0.0     0.0  320.0      0.0
+
+    Unsure blocks, which at least one combination splits between links
+    block        may go to            peak Mbps
+    10.2.0.0/16  ix, upstream              50.0
+    10.3.0.0/16  video, ix, upstream        0.0
+
+    """
+
+  with_tool(() => {
+    write_file("offers", "name,monthly_price,capacity_mbps\nvideo,50,100\nix,50,100\n")
+    write_file("routes", advertised)
+    write_file("traffic", rows)
+    expect run_command("{usual} --steer ix+video") == CommandResult { stdout }
+  })
+}
+
+test "the percentile is taken afresh after steering, and the commit still holds" with scenarios {
+  rows = """
+    interval,block,bytes
+    2026-11-01T03:00:00Z,10.1.0.0/16,15000000000
+    2026-11-01T03:00:00Z,192.0.2.0/24,1875000000
+    2026-11-01T03:05:00Z,10.1.0.0/16,3750000000
+    2026-11-01T03:05:00Z,192.0.2.0/24,4500000000
+    """
+
+  stdout = """
+    2 intervals of 300 s, starting from 2026-11-01T03:00:00Z to 2026-11-01T03:05:00Z
+    Steering the overflow of video
+
+    Monthly cost in R$, cheapest first, with the upstream billed at percentile 95
+    offers    billed Mbps  upstream    fees   total  sure saving  at most  from steering  overfull
+    ix              150.0    300.00   50.00  350.00       550.00   550.00           0.00         0
+    video+ix        150.0    300.00  100.00  400.00       500.00   500.00         400.00         0
+    video           350.0    700.00   50.00  750.00       150.00   150.00           0.00         1
+    none            450.0    900.00    0.00  900.00         0.00     0.00           0.00         0
+    Overfull counts the intervals in which an offer may get more than its capacity. Routers drop the excess unless you steer it to the upstream.
+
+    Peak traffic in Mbps, averaged over the 1 busiest interval
+    offers    video     ix  upstream  overflow  unsure  total  steered
+    ix          0.0  400.0      50.0       0.0     0.0  450.0      0.0
+    video+ix  100.0  300.0      50.0       0.0     0.0  450.0    300.0
+    video     100.0    0.0      50.0     300.0     0.0  450.0      0.0
+    none        0.0    0.0     450.0       0.0     0.0  450.0      0.0
+
+    Every measured block can be assigned confidently.
+
+    """
+
+  with_tool(() => {
+    write_file("offers", "name,monthly_price,capacity_mbps\nvideo,50,100\nix,50,500\n")
+    write_file("routes", "link,block\nvideo,10.1.0.0/16\nix,10.1.0.0/16\n")
+    write_file("traffic", rows)
+    expect run_command("{usual} --commit 150 --steer video") == CommandResult { stdout }
+  })
+}

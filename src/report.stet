@@ -42,6 +42,10 @@ fn period(study: Study) -> Text {
   var text = "{count.with_noun("interval", "intervals")} of {seconds} s, "
   text.add("starting from {Timestamp.of(first)} to {Timestamp.of(last)}\n")
   if gap_warning(study) is some(warning) { text.add("{warning}\n") }
+  if study.is_steering() {
+    text.add("Steering the overflow of {study.name_of(study.steered)}\n")
+  }
+
   text
 }
 
@@ -59,12 +63,14 @@ fn costs(study: Study, estimates: [Estimate]) -> Text {
   today = estimates.first_where(estimate => estimate.bought.is_empty())
     else panic("buying nothing is one of the combinations")
 
-  var rows: List<List<Text>> = [
-    ["offers", "billed Mbps", "upstream", "fees", "total", "sure saving", "at most", "overfull"],
+  var headings: List<Text> = [
+    "offers", "billed Mbps", "upstream", "fees", "total", "sure saving", "at most",
   ]
+  if study.is_steering() { headings.push("from steering") }
 
+  var rows: List<List<Text>> = [headings + ["overfull"]]
   for estimate in estimates {
-    rows.push([
+    var row: List<Text> = [
       study.name_of(estimate.bought),
       mbps(study.contract.invoiced_bytes(estimate.billed_level), 1, study.contract),
       "{estimate.cost - estimate.fees}",
@@ -72,8 +78,10 @@ fn costs(study: Study, estimates: [Estimate]) -> Text {
       "{estimate.cost}",
       "{today.cost - estimate.cost}",
       "{today.cost - estimate.cost_at_best}",
-      "{estimate.overfull_intervals}",
-    ])
+    ]
+
+    if study.is_steering() { row.push("{estimate.steering_saving}") }
+    rows.push(row + ["{estimate.overfull_intervals}"])
   }
 
   billed = "with the upstream billed at percentile {study.contract.percentile}"
@@ -88,9 +96,10 @@ fn costs(study: Study, estimates: [Estimate]) -> Text {
 
 fn busy_traffic(study: Study, estimates: [Estimate]) -> Text {
   count = study.busy_intervals().size
-  var rows: List<List<Text>> = [["offers"] + part_names(study) + ["total"]]
+  var rows: List<List<Text>> = [["offers"] + traffic_columns(study)]
   for estimate in estimates {
-    amounts = estimate.busy_parts + [estimate.busy_parts.sum()]
+    var amounts = estimate.busy_parts + [estimate.busy_parts.sum()]
+    if study.is_steering() { amounts.push(estimate.busy_steered) }
     rates = amounts.map(bytes => mbps(bytes, count, study.contract))
     rows.push([study.name_of(estimate.bought)] + rates)
   }
@@ -101,10 +110,8 @@ fn busy_traffic(study: Study, estimates: [Estimate]) -> Text {
   )
 }
 
-fn part_names(study: Study) -> List<Text> { study.offers.map(offer => offer.name) + other_parts }
-
 fn traffic_columns(study: Study) -> List<Text> {
-  var names = part_names(study) + ["total"]
+  var names = study.offers.map(offer => offer.name) + other_parts + ["total"]
   if study.is_steering() { names.push("steered") }
   names
 }

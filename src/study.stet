@@ -172,7 +172,9 @@ pub data Estimate {
   billed_level: Int,
   cost: Money,  // if the upstream carries all that's unsure
   cost_at_best: Money,
+  steering_saving: Money,    // how much more `cost` would be if nothing were steered
   busy_parts: List<i128>,    // each of `Loads.parts`, added up over the busy intervals
+  busy_steered: i128,        // the same for `Loads.steered`
   overfull_intervals: Size,  // out of all of them, and not just the busy ones
 }
 
@@ -243,9 +245,18 @@ fn Study.estimate(self, bought: Combination, busy: [Size]) -> Estimate {
     billed_level,
     cost: billing.total([fees, @contract.charge(billed_level)]),
     cost_at_best: billing.total([fees, @contract.charge(best_level)]),
+    steering_saving: @steering_saving(month, billed_level),
     busy_parts: add_up_parts(month, busy, @offers.size),
+    busy_steered: busy.sum(at => i128(month[at].steered)),
     overfull_intervals: month.count(loads => loads.is_overfull),
   }
+}
+
+// The fees are the same either way, so only the charges are compared.
+fn Study.steering_saving(self, month: [Loads], billed_level: Int) -> Money {
+  if not @is_steering() { return 0 }
+  unsteered_level = @contract.busy_level(month.map(loads => loads.billed() + loads.steered))
+  @contract.charge(unsteered_level) - @contract.charge(billed_level)
 }
 
 fn add_up_parts(month: [Loads], busy: [Size], offers: Size) -> List<i128> {
