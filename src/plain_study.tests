@@ -1,6 +1,6 @@
 // The whole command, worked out slowly from the rows of its files. It calls none of the real code.
 import time
-import ./routes { Combination, Link }
+import ./routes { Combination, Link, OfferId }
 import ./small_network { Owner, Scale, Small, link_of }
 
 // These ranges are small, so that links fill up, and costs and intervals tie.
@@ -32,11 +32,34 @@ pub data Case {
   commit: Rate,
   percentile: Percent,
   seconds: Seconds,
+  is_named: [Bool; 3],  // by --steer
 }
 
 const owner_names: List<Text> = ["west", "east", "north", "upstream"]
 
 fn Case.names(self) -> List<Text> { owner_names[..3 - @left_out] }
+
+fn Case.named(self) -> List<OfferId> {
+  all: List<OfferId> = [0, 1, 2]
+  all.filter(id => id < @names().size and @is_named[id])
+}
+
+fn Case.if_steering<T: Copy>(self, take item: T) -> List<T> {
+  if @named().is_empty() { [] } else { [item] }
+}
+
+pub fn Case.unsteered(self) -> Case { Case { ..self, is_named: [false; 3] } }
+
+// Few cases have anything to steer by chance. In this one, the offers overlap widely.
+pub fn Case.crowded(self) -> Case {
+  var routes = @routes.filter(((_, block)) => block.bits > 0)
+  for at, row in @rows() {
+    routes.push((Owner(at % 3), row.block))
+    routes.push((Owner(row.block.host % 3), Small { ..row.block, bits: max(row.block.bits, 3) }))
+  }
+
+  Case { ..self, routes, left_out: 0 }
+}
 
 fn Case.advertised(self) -> List<(Owner, Small)> {
   @routes.filter(((owner, _)) => owner == 3 or owner < @names().size)
@@ -79,6 +102,7 @@ pub fn Case.files(self) -> List<(Text, Text)> {
 pub fn Case.arguments(self) -> Text {
   "offers routes traffic --price {decimal(@price, 4)} --commit {@commit}"
     + " --percentile {@percentile} --interval-seconds {@seconds}"
+    + @if_steering(" --steer {name_of(@named().reversed())}").join("")
 }
 
 fn decimal(units: Int, places: Int) -> Text {
@@ -102,13 +126,44 @@ fn name_of(bought: Combination) -> Text {
 
 fn Case.total(self, rows: [Row]) -> Int { rows.sum(row => @bytes(row)) }
 
-// One interval's bytes for each offer, and then its upstream, overflow, unsure and total bytes.
+fn Case.capacity(self, id: OfferId) -> Int { @terms[id].capacity_mbps * @one_mbps() }
+
+fn Case.is_won_by(self, row: Row, id: OfferId, bought: Combination) -> Bool {
+  row.block.links(@advertised(), bought) == [:offer(id)]
+}
+
+// The most that can be steered to these offers between them. However they're divided in two, that's
+// no more than the room of one part plus all that could be shed to the other, and by the max-flow
+// min-cut theorem the least of those limits is reached.
+fn Case.most_steered_to(self, offers: [OfferId], rows: [Row], bought: Combination) -> Int {
+  sure = List.filled_by(3, id => rows.filter(row => @is_won_by(row, id, bought)))
+  room = List.filled_by(3, id => @capacity(id) - @total(sure[id]))
+  receivers = offers.filter(id => room[id] > 0)
+  limits = @combinations().map(filled => {
+    others = receivers.filter(id => not filled.has(id))
+    receivers.filter(id => filled.has(id)).sum(id => room[id]) + @named().sum(full => {
+      movable = sure[full].filter(row => others.any(id => @is_won_by(row, id, [id])))
+      min(@total(movable), max(-room[full], 0))
+    })
+  })
+
+  limits.min() else panic("buying nothing is a combination")
+}
+
+// An offer receives all that it can, once those that are listed before it have.
+fn Case.received(self, id: OfferId, rows: [Row], bought: Combination) -> Int {
+  @most_steered_to(bought.filter(other => other <= id), rows, bought)
+    - @most_steered_to(bought.filter(other => other < id), rows, bought)
+}
+
+// One interval's bytes for each offer, and then its upstream, overflow, unsure and total bytes, and
+// with --steer those that moved.
 fn Case.shares(self, rows: [Row], bought: Combination) -> List<Int> {
   var carried = List.filled(@names().size, 0), upstream = 0, overflow = 0, unsure = 0
   for row in rows {
     match row.block.links(@advertised(), bought) {
       [:offer(id)] => {
-        fitting = min(@bytes(row), @terms[id].capacity_mbps * @one_mbps() - carried[id])
+        fitting = min(@bytes(row), @capacity(id) - carried[id])
         carried[id] += fitting
         overflow += @bytes(row) - fitting
       }
@@ -117,10 +172,14 @@ fn Case.shares(self, rows: [Row], bought: Combination) -> List<Int> {
     }
   }
 
-  carried + [upstream, overflow, unsure, @total(rows)]
+  steered = @most_steered_to(bought, rows, bought)
+  for id in bought { carried[id] += @received(id, rows, bought) }
+  carried + [upstream, overflow - steered, unsure, @total(rows)] + @if_steering(steered)
 }
 
-fn Case.share_names(self) -> List<Text> { @names() + ["upstream", "overflow", "unsure", "total"] }
+fn Case.share_names(self) -> List<Text> {
+  @names() + ["upstream", "overflow", "unsure", "total"] + @if_steering<Text>("steered")
+}
 
 pub fn Case.ledger(self) -> Text {
   var ledger = "offers,interval,{@share_names().join(",")}\n"
@@ -139,7 +198,7 @@ pub fn Case.ledger(self) -> Text {
 fn Case.billed_at_best(self, rows: [Row], bought: Combination) -> Int {
   reachable = bought.sum(id => {
     own = rows.filter(row => row.block.links(@advertised(), bought).has(:offer(id)))
-    min(@total(own), @terms[id].capacity_mbps * @one_mbps())
+    min(@total(own) + @received(id, rows, bought), @capacity(id))
   })
 
   unsure = rows.filter(row => row.block.links(@advertised(), bought).size > 1)
@@ -150,11 +209,14 @@ fn Case.billed(self, rows: [Row], bought: Combination) -> Int {
   @total(rows) - @shares(rows, bought)[..@names().size].sum()
 }
 
-// Whether an offer has no room for all the rows that it has a part of.
+// Whether overflow is left, or an offer has no room for the unsure rows that it has a part of.
 fn Case.is_overfull(self, rows: [Row], bought: Combination) -> Bool {
-  bought.any(id => {
-    own = rows.filter(row => row.block.links(@advertised(), bought).has(:offer(id)))
-    @total(own) > @terms[id].capacity_mbps * @one_mbps()
+  shares = @shares(rows, bought)
+  overflow = shares[@names().size + 1]
+  unsure = rows.filter(row => row.block.links(@advertised(), bought).size > 1)
+  overflow > 0 or bought.any(id => {
+    own = unsure.filter(row => row.block.links(@advertised(), bought).has(:offer(id)))
+    shares[id] + @total(own) > @capacity(id)
   })
 }
 
@@ -196,7 +258,7 @@ fn Case.period(self) -> List<Text> {
   starts = "{time.Timestamp.of(@start(first))} to {time.Timestamp.of(@start(last))}"
   heading =
     "{slots.size.with_noun("interval", "intervals")} of {@seconds} s, starting from {starts}"
-  [heading] + @warnings()
+  [heading] + @warnings() + @if_steering("Steering the overflow of {name_of(@named())}")
 }
 
 // The lines that follow the summary's heading, and that the ledger prints on standard error.
@@ -209,16 +271,19 @@ pub fn Case.warnings(self) -> List<Text> {
 }
 
 fn Case.costs(self, bills: [Bill]) -> List<Text> {
+  from_steering = @if_steering<Text>(" from steering").join("")
   var lines: List<Text> = [
     "Monthly cost in R$, cheapest first, with the upstream billed at percentile {@percentile}",
-    "offers billed Mbps upstream fees total sure saving at most overfull",
+    "offers billed Mbps upstream fees total sure saving at most{from_steering} overfull",
   ]
 
   today = @bill([]).total
   var is_any_overfull = false
   for bill in bills {
     (saving, at_most) = (today - bill.total, today - bill.total_at_best)
-    amounts = [@charge(bill.level), bill.fees, bill.total, saving, at_most]
+    relied_on = @unsteered().bill(bill.bought).total - bill.total
+    amounts =
+      [@charge(bill.level), bill.fees, bill.total, saving, at_most] + @if_steering(relied_on)
     money = amounts.map(centavos => decimal(centavos, 2))
     overfull = @intervals().count(rows => @is_overfull(rows, bill.bought))
     if overfull > 0 { is_any_overfull = true }
