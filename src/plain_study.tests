@@ -50,15 +50,22 @@ fn Case.if_steering<T: Copy>(self, take item: T) -> List<T> {
 
 pub fn Case.unsteered(self) -> Case { Case { ..self, is_named: [false; 3] } }
 
-// Few cases have anything to steer by chance. In this one, the offers overlap widely.
+// Few cases have anything to steer by chance. In this one, a small named offer wins most of the
+// rows, and the others often advertise them too.
 pub fn Case.crowded(self) -> Case {
-  var routes = @routes.filter(((_, block)) => block.bits > 0)
+  small = Owner(@first_row.slot % 3)
+  var case = Case { ..self, left_out: 0 }
+  case.is_named[small] = true
+  case.terms[small].capacity_mbps /= 4
   for at, row in @rows() {
-    routes.push((Owner(at % 3), row.block))
-    routes.push((Owner(row.block.host % 3), Small { ..row.block, bits: max(row.block.bits, 3) }))
+    if at % 4 != 3 { case.routes.push((small, row.block)) }
+    for owner in 0..3 {
+      wider = Small { ..row.block, bits: min(row.block.bits + 1, 4) }
+      if owner != row.block.host % 8 { case.routes.push((owner, wider)) }
+    }
   }
 
-  Case { ..self, routes, left_out: 0 }
+  case
 }
 
 fn Case.advertised(self) -> List<(Owner, Small)> {
