@@ -37,3 +37,14 @@ awk -F, '
   NR > 1 && $3 + $4 + $5 + $6 + $7 + $8 == 60 * 37500000 { balanced++ }
   END { exit !(balanced == NR - 1 && balanced == 8 * 31 * 288) }
 ' ledger
+
+# Now every offer is a fallback for all the others, and every second one has room for 1 Mbps more
+# than its own. With all twelve, that's just enough for the rest's overflow.
+awk -F, -v OFS=, 'NR > 1 && NR % 2 == 1 { $3 = 5 } { print }' offers > uneven_offers
+awk 'BEGIN {
+  for (offer = 1; offer <= 12; offer++)
+    for (other = 1; other <= 12; other++) printf "p%d,%d.0.0.0/10\n", offer, other
+}' | cat routes - > overlapping_routes
+"$PROGRAM" uneven_offers overlapping_routes traffic --price 10 --steer "$all" > report
+cheapest=$(sed -n 6p report | tr -s ' ')
+[ "$cheapest" = "$all 12.0 120.00 120.00 240.00 360.00 360.00 60.00 $((31 * 288))" ]
