@@ -159,12 +159,29 @@ pub fn Coverage.destination(self, at: Size, bought: Combination) -> Destination 
   if links is [link] { :sure(link) } else { :unsure(links) }
 }
 
-// The other bought offers that would win every address of `blocks[at]`, if each were bought alone.
+// Whether it's another bought offer, which would win every address if it were bought alone.
+pub spec fn Coverage.is_fallback(
+  self,
+  at: Int,
+  id: OfferId,
+  owner: OfferId,
+  bought: Combination,
+) -> Bool {
+  opaque
+
+  id != owner and bought.has(id) and @goes_wholly_to(at, :offer(id), [id])
+}
+
 pub fn Coverage.fallbacks(self, at: Size, owner: OfferId, bought: Combination) -> OfferSet {
   require at < @blocks.size
+  claim every id: OfferId { result.has(id) == @is_fallback(at, id, owner, bought) }
 
   var found = OfferSet()
-  for id in bought {
+  for done, id in bought {
+    invariant every other: OfferId {
+      found.has(other) == (bought[..done].has(other) and @is_fallback(at, other, owner, bought))
+    }
+
     if id != owner and @destination(at, [id]) is :sure(:offer(_)) { found = found.plus(id) }
   }
 
