@@ -2,7 +2,8 @@
 import ./coverage { Destination }
 import ./pools { Pools }
 import ./routes { OfferId }
-import ./steering { steer }
+import ./steering { Parcel }
+import ./steering_rules { is_allowed, received, shed }
 
 pub type ByteCount = Int where it >= 0
 
@@ -37,6 +38,7 @@ pub data Loads {
   movable: Int,        // the offers could carry no more of `unsure` than this
   steered: Int,        // of `carried` was moved from a full offer
   is_overfull: Bool,   // some offer may get more than its capacity
+  moves: ProofOnly<List<Parcel>>,
 }
 
 pub fn Loads.parts(self) -> List<Int> { @carried + [@upstream, @overflow, @unsure] }
@@ -65,14 +67,22 @@ pub fn Interval.reroute(
   capacities: [ByteCount],
   pools: Pools,
 ) -> Loads {
+  spec room = range_list(0, capacities.size)
+    .map(id => capacities[id] - sure_bytes(@samples, destinations, id))
+
   // **Nothing is lost or counted twice.**
   claim result.carried.sum() + result.upstream + result.overflow + result.unsure == @total
 
-  // **An offer carries only what's surely its own,** and as much of that as fits.
+  // **An offer carries only what's surely its own,** as much of that as fits, and what's steered to
+  // it.
   claim result.carried.size == capacities.size
   claim every id, carried in result.carried {
-    carried == min(capacities[id], sure_bytes(@samples, destinations, id))
+    carried
+      == min(capacities[id], sure_bytes(@samples, destinations, id)) + received(result.moves, id)
   }
+
+  claim is_allowed(result.moves, room, pool => pools.supply(@samples, pool))
+  claim result.steered == result.moves.sum(moved => moved.bytes)
 
   claim result.upstream
     == bytes_in(@samples, block => destinations.get(block) is some(:sure(:upstream)))
@@ -85,10 +95,14 @@ pub fn Interval.reroute(
   }))
 
   claim result.is_overfull == any id, capacity in capacities {
-    sure_bytes(@samples, destinations, id) + possible_bytes(@samples, destinations, id) > capacity
+    sure_bytes(@samples, destinations, id)
+        + possible_bytes(@samples, destinations, id)
+        - shed(result.moves, id)
+        + received(result.moves, id)
+      > capacity
   }
 
-  claim every carried in result.carried { carried >= 0 }
+  claim every id, carried in result.carried { 0 <= carried <= capacities[id] }
   claim result.upstream >= 0 and result.overflow >= 0 and 0 <= result.movable <= result.unsure
 
   var sure = List.filled(capacities.size, 0), possible = List.filled(capacities.size, 0)
@@ -120,14 +134,12 @@ pub fn Interval.reroute(
     }
   }
 
-  var steered = 0
-  if not pools.is_empty() {
-    room = List.filled_by(capacities.size, id => capacities[id] - sure[id])
-    for moved in steer(pools.parcels(@samples), room) {
-      sure[moved.pool.owner] -= moved.bytes
-      sure[moved.holder] += moved.bytes
-      steered += moved.bytes
-    }
+  prove room == range_list(0, sure.size).map(id => capacities[id] - sure[id])
+  moves = pools.move_overflow(@samples, edit sure, capacities)
+  prove every id, capacity in capacities {
+    sure[id] >= 0
+      and min(capacity, sure[id])
+        == min(capacity, sure_bytes(@samples, destinations, id)) + received(moves, id)
   }
 
   var carried = List<Int>(), overflow = 0, movable = 0, is_overfull = false
@@ -142,7 +154,17 @@ pub fn Interval.reroute(
     if sure[id] + possible[id] > capacity { is_overfull = true }
   }
 
-  Loads { carried, upstream, overflow, unsure, movable, steered, is_overfull }
+  steered = moves.sum(moved => Int(moved.bytes))
+  Loads {
+    carried,
+    upstream,
+    overflow,
+    unsure,
+    movable,
+    steered,
+    is_overfull,
+    moves: proof_only(moves),
+  }
 }
 
 // The bytes in the measured blocks that pass the test.

@@ -17,16 +17,8 @@ test "each byte goes to one place, and what doesn't fit overflows" {
     [100, 9],
   )
 
-  expect loads == Loads {
-    carried: [100, 9],
-    upstream: 4,
-    overflow: 20,
-    unsure: 0,
-    movable: 0,
-    steered: 0,
-    is_overfull: true,
-  }
-
+  expect loads.carried == [100, 9] and loads.upstream == 4 and loads.overflow == 20
+  expect loads.unsure == 0 and loads.movable == 0 and loads.steered == 0 and loads.is_overfull
   expect loads.billed() == 24
 }
 

@@ -1,28 +1,95 @@
 // Groups a combination's blocks for steering, so that each interval has only a few things to move.
-import ./loads { Sample }
-import ./steering { Parcel, Pool }
+import ./loads { ByteCount, Sample, bytes_in }
+import ./steering { Parcel, Pool, steer }
+import ./steering_rules { fits_room, is_allowed, pooled, received, shed }
 
 pub type Pools {
   distinct: List<Pool>,
   positions: List<Size?>,  // where each measured block's pool is in `distinct`
 }
 
+pub spec fn Pools.has(self, block: Int, pool: Pool) -> Bool {
+  opaque
+
+  @positions.get(block) is some(some(at)) and @distinct.get(at) == pool
+}
+
+pub spec fn Pools.supply(self, samples: [Sample], pool: Pool) -> Int {
+  bytes_in(samples, block => @has(block, pool))
+}
+
 // `by_block` has the pool of each measured block that can be steered.
 pub fn Pools.new(by_block: [Pool?]) -> Pools {
+  claim every block: Size, pool: Pool {
+    result.has(block, pool) == (block < by_block.size and by_block[block] == pool)
+  }
+
   var found = Map<Pool, Size>(), positions = List<Size?>()
-  for entry in by_block {
+  for done, entry in by_block {
+    invariant every pool, at in found { found.keys().get(at) == pool }
+    invariant positions.size == done and every block, position in positions {
+      if position is some(at) {
+        at < found.size and by_block[block] == found.keys()[at]
+      } else {
+        by_block[block] is none
+      }
+    }
+
     positions.push(if entry is some(pool) { found.get_or_insert(pool, found.size) } else { none })
   }
 
   Pools { distinct: found.keys(), positions }
 }
 
-pub fn Pools.is_empty(self) -> Bool { @distinct.is_empty() }
+// Takes what can be steered out of its owner's sure traffic, and adds it to its receiver's.
+pub fn Pools.move_overflow(
+  self,
+  samples: [Sample],
+  edit sure: List<Int>,
+  capacities: [ByteCount],
+) -> List<Parcel> {
+  proved require sure.size == capacities.size
+
+  claim is_allowed(
+    result,
+    range_list(0, sure.size).map(id => capacities[id] - (old sure)[id]),
+    pool => @supply(samples, pool),
+  )
+  claim sure.sum() == (old sure).sum()
+  claim every id, bytes in sure {
+    bytes == (old sure)[id] - shed(result, id) + received(result, id)
+  }
+
+  if @distinct.is_empty() { return [] }
+  room = List.filled_by(sure.size, id => capacities[id] - sure[id])
+  prove room == range_list(0, sure.size).map(id => capacities[id] - sure[id])
+  moves = steer(@parcels(samples), room)
+  for done, moved in moves {
+    invariant sure.sum() == (old sure).sum()
+    invariant every id, bytes in sure {
+      bytes == (old sure)[id] - shed(moves[..done], id) + received(moves[..done], id)
+    }
+
+    sure[moved.pool.owner] -= moved.bytes
+    sure[moved.holder] += moved.bytes
+  }
+
+  moves
+}
 
 // Each pool's bytes in these samples, sent to its owner.
-pub fn Pools.parcels(self, samples: [Sample]) -> List<Parcel> {
+fn Pools.parcels(self, samples: [Sample]) -> List<Parcel> {
+  claim every parcel in result { not parcel.has_moved() }
+  claim every pool: Pool { pooled(result, pool) == @supply(samples, pool) }
+
   var parcels = @distinct.map(pool => Parcel { pool, holder: pool.owner, bytes: 0 })
-  for sample in samples {
+  for done, sample in samples {
+    invariant every at, parcel in parcels {
+      parcel.pool == @distinct[at] and not parcel.has_moved()
+    }
+
+    invariant every pool: Pool { pooled(parcels, pool) == @supply(samples[..done], pool) }
+
     if @positions[sample.block] is some(at) { parcels[at].bytes += sample.bytes }
   }
 

@@ -37,3 +37,47 @@ pub spec fn fits_room(moves: [Parcel], room: [Int]) -> Bool {
 pub spec fn is_allowed(moves: [Parcel], room: [Int], supply: fn(Pool) -> Int) -> Bool {
   fits_room(moves, room) and every pool: Pool { pooled(moves, pool) <= supply(pool) }
 }
+
+// If the parcels have no more bytes than the items in each group, nor do they in all the groups
+// together.
+pub proof fn less_in_each_group<G: Exact + Equal, T: Exact>(
+  groups: [G],
+  parcels: [Parcel],
+  group_of: fn(Parcel) -> G,
+  items: [T],
+  is_in: fn(T, G) -> Bool,
+  bytes: fn(T) -> Int,
+) {
+  require every item in items {
+    bytes(item) >= 0 and every one in groups {
+      every other in groups {
+        if is_in(item, one) and is_in(item, other) { one == other }
+      }
+    }
+  }
+
+  require every group in groups {
+    parcels.sum(parcel => if group_of(parcel) == group { parcel.bytes } else { 0 })
+      <= items.sum(item => if is_in(item, group) { bytes(item) } else { 0 })
+  }
+
+  claim parcels.sum(parcel => if groups.has(group_of(parcel)) { parcel.bytes } else { 0 })
+    <= items.sum(item => if groups.any(group => is_in(item, group)) { bytes(item) } else { 0 })
+
+  last = groups.last() else return
+  rest = groups[..groups.size - 1]
+  less_in_each_group(rest, parcels, group_of, items, is_in, bytes)
+  if rest.has(last) {
+    prove parcels.sum(parcel => if groups.has(group_of(parcel)) { parcel.bytes } else { 0 })
+      == parcels.sum(parcel => if rest.has(group_of(parcel)) { parcel.bytes } else { 0 })
+    prove items.sum(item => if groups.any(group => is_in(item, group)) { bytes(item) } else { 0 })
+      >= items.sum(item => if rest.any(group => is_in(item, group)) { bytes(item) } else { 0 })
+  } else {
+    prove parcels.sum(parcel => if groups.has(group_of(parcel)) { parcel.bytes } else { 0 })
+      == parcels.sum(parcel => if rest.has(group_of(parcel)) { parcel.bytes } else { 0 })
+        + parcels.sum(parcel => if group_of(parcel) == last { parcel.bytes } else { 0 })
+    prove items.sum(item => if groups.any(group => is_in(item, group)) { bytes(item) } else { 0 })
+      == items.sum(item => if rest.any(group => is_in(item, group)) { bytes(item) } else { 0 })
+        + items.sum(item => if is_in(item, last) { bytes(item) } else { 0 })
+  }
+}

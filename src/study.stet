@@ -5,10 +5,12 @@ import cores
 import ./billing { Contract, Money }
 import ./coverage { Coverage, Destination }
 import ./loads { ByteCount, Interval, Loads, bytes_in, other_parts, possible_bytes, sure_bytes }
+import ./offer_set { same_offers_are_equal }
 import ./pools { Pools }
 import ./real_traffic { always_fits, cost_is_bounded, costs_between, traffic_fits }
 import ./routes { Combination, Link, OfferId, link_for }
-import ./steering { Pool }
+import ./steering { Parcel, Pool }
+import ./steering_rules { fits_room, is_allowed, pooled, received, shed, less_in_each_group }
 
 // `capacity` is for one interval.
 pub data Offer { name: Text, monthly_price: Money, capacity: ByteCount }
@@ -50,15 +52,55 @@ pub spec fn Study.bytes_shared_by(self, link: Link, at: Int, bought: Combination
   )
 }
 
-// Whether a bought offer has no room for its own blocks, and all of those that it has a part of.
-pub spec fn Study.may_overfill(self, at: Int, bought: Combination) -> Bool {
+// Each offer's capacity less its sure traffic, before any is steered.
+pub spec fn Study.room(self, at: Int, bought: Combination) -> [Int] {
+  require 0 <= at < @intervals.size
+
+  range_list(0, @offers.size)
+    .map(id => @offers[id].capacity - @bytes_won_by(:offer(id), at, bought))
+}
+
+// Whether the block is surely the pool's owner's, which is named, and has just the pool's
+// fallbacks.
+pub spec fn Study.is_in_pool(self, block: Int, pool: Pool, bought: Combination) -> Bool {
+  opaque
+
+  @steered.has(pool.owner)
+    and @coverage.goes_wholly_to(block, :offer(pool.owner), bought)
+    and not pool.fallbacks.is_empty()
+    and every id: OfferId {
+      pool.fallbacks.has(id) == @coverage.is_fallback(block, id, pool.owner, bought)
+    }
+}
+
+pub spec fn Study.supply(self, pool: Pool, at: Int, bought: Combination) -> Int {
+  require 0 <= at < @intervals.size
+
+  bytes_in(@intervals[at].samples, block => @is_in_pool(block, pool, bought))
+}
+
+// Whether these moves steer `intervals[at]` by the rules.
+pub spec fn Study.is_steered_by(self, moves: [Parcel], at: Int, bought: Combination) -> Bool {
+  opaque
+
+  require 0 <= at < @intervals.size
+
+  is_allowed(moves, @room(at, bought), pool => @supply(pool, at, bought))
+}
+
+// Whether a bought offer has no room for its own blocks, and all of those that it has a part of,
+// after these moves.
+pub spec fn Study.may_overfill(self, at: Int, bought: Combination, moves: [Parcel]) -> Bool {
   opaque
 
   require 0 <= at < @intervals.size
 
   any id, offer in @offers {
     bought.has(id)
-      and @bytes_won_by(:offer(id), at, bought) + @bytes_shared_by(:offer(id), at, bought)
+      and @bytes_won_by(:offer(id), at, bought)
+          + @bytes_shared_by(:offer(id), at, bought)
+          - shed(moves, id)
+          + received(moves, id)
         > offer.capacity
   }
 }
@@ -77,9 +119,13 @@ pub spec fn Study.is_shared_out(self, loads: Loads, at: Int, bought: Combination
     and loads.unsure == bytes_in(interval.samples, block => @coverage.is_split(block, bought))
     and loads.overflow == interval.total - loads.carried.sum() - loads.upstream - loads.unsure
     and loads.movable == min(loads.unsure, usable_room)
-    and loads.is_overfull == @may_overfill(at, bought)
+    and @is_steered_by(loads.moves, at, bought)
+    and loads.steered == loads.moves.sum(moved => moved.bytes)
+    and loads.is_overfull == @may_overfill(at, bought, loads.moves)
     and every id, carried in loads.carried {
-      carried == min(@offers[id].capacity, @bytes_won_by(:offer(id), at, bought))
+      carried
+        == min(@offers[id].capacity, @bytes_won_by(:offer(id), at, bought))
+          + received(loads.moves, id)
     }
 }
 
@@ -97,7 +143,8 @@ pub fn Study.reroute(self, bought: Combination) -> List<Loads> {
     }
   }
 
-  // **An offer carries the blocks in which it wins every address,** as far as they fit.
+  // **An offer carries the blocks in which it wins every address,** as far as they fit, and what's
+  // steered to it.
   claim every at, loads in result { @is_shared_out(loads, at, bought) }
 
   // **It carries nothing from a block that it only partly covers.**
@@ -120,11 +167,25 @@ pub fn Study.reroute(self, bought: Combination) -> List<Loads> {
       sums_follow_routes(self, destinations, at, id, bought)
     }
 
-    prove loads.is_overfull == @may_overfill(at, bought) by {
+    prove @room(at, bought) == range_list(0, capacities.size)
+      .map(id => capacities[id] - sure_bytes(samples, destinations, id))
+    prove every pool: Pool { pools.supply(samples, pool) == @supply(pool, at, bought) }
+    prove @is_steered_by(loads.moves, at, bought)
+    prove loads.is_overfull == @may_overfill(at, bought, loads.moves) by {
       unbought_offers_get_nothing(self, at, bought)
     }
 
     sums_follow_routes(self, destinations, at, 0, bought)
+    prove loads.steered == loads.moves.sum(moved => moved.bytes)
+    prove every id, carried in loads.carried {
+      carried
+        == min(@offers[id].capacity, @bytes_won_by(:offer(id), at, bought))
+          + received(loads.moves, id)
+    }
+
+    prove loads.movable == min(loads.unsure, range_list(0, @offers.size).sum(id => {
+      min(@bytes_shared_by(:offer(id), at, bought), @offers[id].capacity - loads.carried[id])
+    }))
   }
 
   prove every at, loads in month {
@@ -134,21 +195,40 @@ pub fn Study.reroute(self, bought: Combination) -> List<Loads> {
     }
   } by {
     won_is_covered(self, at, id, bought)
+    received_is_covered(self, loads.moves, at, id, bought)
   }
 
   month
 }
 
 fn Study.pools(self, destinations: [Destination], bought: Combination) -> Pools {
+  proved require destinations.size == @coverage.blocks.size
+  proved require every at, destination in destinations {
+    @coverage.goes_to(at, destination, bought)
+  }
+
+  claim every block: Size, pool: Pool {
+    result.has(block, pool) == @is_in_pool(block, pool, bought)
+  }
+
   if not @is_steering() { return Pools([]) }
   Pools(List.filled_by(destinations.size, at => @pool(at, destinations[at], bought)))
 }
 
 // A block can be steered if it's surely a named offer's, and has a fallback.
 fn Study.pool(self, block: Size, destination: Destination, bought: Combination) -> Pool? {
+  proved require @coverage.goes_to(block, destination, bought)
+  claim every pool: Pool { (result == pool) == @is_in_pool(block, pool, bought) }
+
   :sure(:offer(owner)) = destination else return none
   if not @steered.has(owner) { return none }
   fallbacks = @coverage.fallbacks(block, owner, bought)
+  prove every pool: Pool {
+    if @is_in_pool(block, pool, bought) { pool.owner == owner and pool.fallbacks == fallbacks }
+  } by {
+    same_offers_are_equal(pool.fallbacks, fallbacks)
+  }
+
   if fallbacks.is_empty() { none } else { Pool { owner, fallbacks } }
 }
 
@@ -183,15 +263,24 @@ pub spec fn Study.fee_centavos(self, bought: Combination) -> Int {
 }
 
 // The parts add up to the traffic of the busy intervals, and each offer's is what it surely
-// carries.
-pub spec fn Study.is_peak_traffic(self, parts: [i128], busy: [Size], bought: Combination) -> Bool {
+// carries, with what's steered to it.
+pub spec fn Study.is_peak_traffic(
+  self,
+  parts: [i128],
+  busy: [Size],
+  bought: Combination,
+  month: [Loads],
+) -> Bool {
   opaque
 
   parts.size == @offers.size + other_parts.size
-    and (every at in busy { at < @intervals.size })
+    and (every at in busy { at < @intervals.size and at < month.size })
     and parts.sum() == busy.sum(at => @intervals[at].total)
     and every id, offer in @offers {
-      parts[id] == busy.sum(at => min(offer.capacity, @bytes_won_by(:offer(id), at, bought)))
+      parts[id] == busy.sum(
+        at => min(offer.capacity, @bytes_won_by(:offer(id), at, bought))
+          + received(month[at].moves, id)
+      )
     }
 }
 
@@ -208,9 +297,15 @@ pub spec fn Study.sums_up(self, estimate: Estimate, month: [Loads], busy: [Size]
       @contract.bills_at(level, month.map(loads => loads.left_over() - loads.movable))
         and estimate.cost_at_best.units == fees + @contract.centavos_for(level)
     })
+    and (any level: Int {
+      @contract.bills_at(level, month.map(loads => loads.left_over() + loads.steered))
+        and estimate.cost.units + estimate.steering_saving.units
+          == fees + @contract.centavos_for(level)
+    })
     and (every at in busy {
       at < month.size and month[at].exact_parts().size == estimate.busy_parts.size
     })
+    and estimate.busy_steered == busy.sum(at => month[at].steered)
     and every part, bytes in estimate.busy_parts {
       bytes == busy.sum(at => month[at].exact_parts()[part])
     }
@@ -222,11 +317,16 @@ fn Study.estimate(self, bought: Combination, busy: [Size]) -> Estimate {
   }
 
   claim if succeeds {
-    costs_between(result.cost_at_best.units, result.cost.units, self, bought)
+    costs_between(result.cost_at_best.units, result.cost.units, self, bought, @reroute(bought))
   }
 
-  claim if succeeds { @is_peak_traffic(result.busy_parts, busy, bought) }
-  claim if succeeds and result.overfull_intervals == 0 { always_fits(self, bought) }
+  claim if succeeds {
+    @is_peak_traffic(result.busy_parts, busy, bought, @reroute(bought))
+  }
+
+  claim if succeeds and result.overfull_intervals == 0 {
+    always_fits(self, bought, @reroute(bought))
+  }
 
   month = @reroute(bought)
   fees = billing.total(bought.map(id => @offers[id].monthly_price))
@@ -237,7 +337,13 @@ fn Study.estimate(self, bought: Combination, busy: [Size]) -> Estimate {
   prove month.map(loads => loads.billed()) == month.map(loads => loads.left_over())
   proof cost_is_bounded(self, bought, month, best_level, billed_level)
   proof traffic_fits(self, bought, month)
-  prove every at, loads in month { loads.exact_parts().sum() == @intervals[at].total }
+  prove every at, loads in month { @is_steering() or loads.steered == 0 } by {
+    nothing_moves_unless_named(self, loads.moves, at, bought)
+    if not @is_steering() { sum_bounds(loads.moves, moved => moved.bytes, 0, 0) }
+  }
+
+  busy_parts = add_up_parts(month, busy, @offers.size)
+  proof parts_are_peak_traffic(self, busy_parts, busy, bought, month)
 
   Estimate {
     bought,
@@ -246,7 +352,7 @@ fn Study.estimate(self, bought: Combination, busy: [Size]) -> Estimate {
     cost: billing.total([fees, @contract.charge(billed_level)]),
     cost_at_best: billing.total([fees, @contract.charge(best_level)]),
     steering_saving: @steering_saving(month, billed_level),
-    busy_parts: add_up_parts(month, busy, @offers.size),
+    busy_parts,
     busy_steered: busy.sum(at => i128(month[at].steered)),
     overfull_intervals: month.count(loads => loads.is_overfull),
   }
@@ -254,8 +360,21 @@ fn Study.estimate(self, bought: Combination, busy: [Size]) -> Estimate {
 
 // The fees are the same either way, so only the charges are compared.
 fn Study.steering_saving(self, month: [Loads], billed_level: Int) -> Money {
+  proved require every loads in month { @is_steering() or loads.steered == 0 }
+  proved require @contract.bills_at(billed_level, month.map(loads => loads.left_over()))
+
+  spec unsteered = month.map(loads => loads.left_over() + loads.steered)
+  claim if succeeds {
+    any level: Int {
+      @contract.bills_at(level, unsteered)
+        and result.units == @contract.centavos_for(level) - @contract.centavos_for(billed_level)
+    }
+  }
+
+  prove @is_steering() or unsteered == month.map(loads => loads.left_over())
   if not @is_steering() { return 0 }
   unsteered_level = @contract.busy_level(month.map(loads => loads.billed() + loads.steered))
+  prove unsteered == month.map(loads => loads.billed() + loads.steered)
   @contract.charge(unsteered_level) - @contract.charge(billed_level)
 }
 
@@ -281,7 +400,13 @@ pub fn Study.estimates(self) -> List<Estimate> {
   // best.
   claim if succeeds {
     every estimate in result {
-      costs_between(estimate.cost_at_best.units, estimate.cost.units, self, estimate.bought)
+      costs_between(
+        estimate.cost_at_best.units,
+        estimate.cost.units,
+        self,
+        estimate.bought,
+        @reroute(estimate.bought),
+      )
     }
   }
 
@@ -289,7 +414,9 @@ pub fn Study.estimates(self) -> List<Estimate> {
   // the traffic really is.
   claim if succeeds {
     every estimate in result {
-      if estimate.overfull_intervals == 0 { always_fits(self, estimate.bought) }
+      if estimate.overfull_intervals == 0 {
+        always_fits(self, estimate.bought, @reroute(estimate.bought))
+      }
     }
   }
 
@@ -307,7 +434,12 @@ pub fn Study.estimates(self) -> List<Estimate> {
 
   claim if succeeds {
     every estimate in result {
-      @is_peak_traffic(estimate.busy_parts, @busy_intervals(), estimate.bought)
+      @is_peak_traffic(
+        estimate.busy_parts,
+        @busy_intervals(),
+        estimate.bought,
+        @reroute(estimate.bought),
+      )
     }
   }
 

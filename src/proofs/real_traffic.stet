@@ -87,12 +87,12 @@ proof fn upstream_bytes_are_bounded(
   require could_be_interval(rows, study, at), study.is_shared_out(loads, at, bought)
 
   spec billed = loads.left_over()
-  claim billed - loads.movable <= upstream_bytes(rows, study, bought) <= billed
+  claim billed - loads.movable <= upstream_bytes(rows, loads.moves, study, bought) <= billed
 
   (ids, coverage) = (range_list(0, study.offers.size), study.coverage)
   prove every id in ids {
-    more = extra(rows, id, study, at, bought)
-    really_carried(rows, id, study, bought) == loads.carried[id] + more
+    more = extra(rows, loads, id, study, bought)
+    really_carried(rows, loads.moves, id, study, bought) == loads.carried[id] + more
       and 0 <= more <= gained(rows, id, coverage, bought)
       and more <= min(
         study.bytes_shared_by(:offer(id), at, bought),
@@ -100,10 +100,12 @@ proof fn upstream_bytes_are_bounded(
       )
   } by {
     offer_gets_its_blocks(rows, id, study, at, bought)
+    moves_fit_room(study, loads.moves, at, id, bought)
   }
 
-  all_extra = ids.sum(id => extra(rows, id, study, at, bought))
-  prove ids.sum(id => really_carried(rows, id, study, bought)) == loads.carried.sum() + all_extra
+  all_extra = ids.sum(id => extra(rows, loads, id, study, bought))
+  prove ids.sum(id => really_carried(rows, loads.moves, id, study, bought))
+    == loads.carried.sum() + all_extra
   prove rows.sum(row => row.sample.bytes) == study.intervals[at].total
   prove 0 <= all_extra <= ids.sum(id => gained(rows, id, coverage, bought))
   gains_are_unsure_bytes(rows, study.offers.size, coverage, bought)
@@ -111,13 +113,12 @@ proof fn upstream_bytes_are_bounded(
 }
 
 // What an offer really carries beyond what's sure.
-spec fn extra(rows: [RealRow], id: Int, study: Study, at: Int, bought: Combination) -> Int {
+spec fn extra(rows: [RealRow], loads: Loads, id: Int, study: Study, bought: Combination) -> Int {
   opaque
 
-  require 0 <= at < study.intervals.size, 0 <= id < study.offers.size
+  require 0 <= id < loads.carried.size
 
-  really_carried(rows, id, study, bought)
-    - min(study.offers[id].capacity, study.bytes_won_by(:offer(id), at, bought))
+  really_carried(rows, loads.moves, id, study, bought) - loads.carried[id]
 }
 
 pub proof fn cost_is_bounded(
@@ -139,16 +140,18 @@ pub proof fn cost_is_bounded(
     fees + contract.centavos_for(high),
     study,
     bought,
+    estimated,
   )
 
   least = estimated.map(loads => loads.left_over() - loads.movable)
   most = estimated.map(loads => loads.left_over())
   prove every month: RealMonth, level: Int {
-    if could_bill_at(level, month, study, bought) {
+    if could_bill_at(level, month, study, bought, estimated) {
       contract.centavos_for(low) <= contract.centavos_for(level) <= contract.centavos_for(high)
     }
   } by {
-    real = month.map(rows => upstream_bytes(rows, study, bought))
+    real = range_list(0, month.size)
+      .map(at => upstream_bytes(month[at], estimated[at].moves, study, bought))
     prove every at in 0..month.size { least[at] <= real[at] <= most[at] } by {
       upstream_bytes_are_bounded(month[at], estimated[at], study, at, bought)
     }
@@ -161,21 +164,25 @@ pub proof fn cost_is_bounded(
 pub proof fn traffic_fits(study: Study, bought: Combination, estimated: [Loads]) {
   require estimated.size == study.intervals.size
   require every at, loads in estimated { study.is_shared_out(loads, at, bought) }
-  claim if estimated.count(loads => loads.is_overfull) == 0 { always_fits(study, bought) }
+  claim if estimated.count(loads => loads.is_overfull) == 0 {
+    always_fits(study, bought, estimated)
+  }
 
   prove every at: Int, rows: List<RealRow> {
     if could_be_interval(rows, study, at) and not estimated[at].is_overfull {
       every id, offer in study.offers {
-        rows.sum(row => row.bytes_to(id, study.coverage, bought)) <= offer.capacity
+        really_sent(rows, estimated[at].moves, id, study, bought) <= offer.capacity
       }
     }
   } by {
-    prove not study.may_overfill(at, bought)
+    prove study.is_steered_by(estimated[at].moves, at, bought)
+    prove not study.may_overfill(at, bought, estimated[at].moves)
     unbought_offers_get_nothing(study, at, bought)
     prove every id, offer in study.offers {
-      rows.sum(row => row.bytes_to(id, study.coverage, bought)) <= offer.capacity
+      really_sent(rows, estimated[at].moves, id, study, bought) <= offer.capacity
     } by {
       offer_gets_its_blocks(rows, id, study, at, bought)
+      moves_fit_room(study, estimated[at].moves, at, id, bought)
     }
   }
 }

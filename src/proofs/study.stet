@@ -54,6 +54,149 @@ pub proof fn unbought_offers_get_nothing(study: Study, at: Int, bought: Combinat
   }
 }
 
+proof fn fallback_covers(
+  coverage: Coverage,
+  block: Size,
+  id: OfferId,
+  owner: OfferId,
+  bought: Combination,
+) {
+  require coverage.is_fallback(block, id, owner, bought)
+  require coverage.goes_wholly_to(block, :offer(owner), bought)
+  claim bought.has(id) and coverage.is_covered_by(block, id)
+  claim not coverage.goes_wholly_to(block, :offer(id), bought)
+
+  measured = coverage.blocks[block]
+  prove link_for(coverage.routes, bought, measured.family, measured.span.first) == :offer(owner)
+}
+
+// Whether the offer is bought, and advertises all of a block that isn't its own.
+spec fn could_receive(coverage: Coverage, block: Size, id: OfferId, bought: Combination) -> Bool {
+  bought.has(id)
+    and coverage.is_covered_by(block, id)
+    and not coverage.goes_wholly_to(block, :offer(id), bought)
+}
+
+proof fn block_has_one_pool(study: Study, block: Size, bought: Combination) {
+  claim every one: Pool, other: Pool {
+    if study.is_in_pool(block, one, bought) and study.is_in_pool(block, other, bought) {
+      one == other
+    }
+  } by {
+    measured = study.coverage.blocks[block]
+    prove link_for(study.coverage.routes, bought, measured.family, measured.span.first)
+      == :offer(one.owner)
+    prove one.owner == other.owner
+    same_offers_are_equal(one.fallbacks, other.fallbacks)
+  }
+}
+
+proof fn received_is_covered(
+  study: Study,
+  moves: [Parcel],
+  at: Int,
+  id: OfferId,
+  bought: Combination,
+) {
+  require 0 <= at < study.intervals.size, study.is_steered_by(moves, at, bought)
+
+  spec samples = study.intervals[at].samples
+  claim bought.has(id) or received(moves, id) == 0
+  claim study.bytes_won_by(:offer(id), at, bought) + received(moves, id)
+    <= bytes_in(samples, block => study.coverage.is_covered_by(block, id))
+
+  prove every sample in samples {
+    every one: Pool, other: Pool {
+      if study.is_in_pool(sample.block, one, bought)
+          and study.is_in_pool(sample.block, other, bought) {
+        one == other
+      }
+    }
+  } by {
+    block_has_one_pool(study, sample.block, bought)
+  }
+
+  sources = moves.filter(moved => moved.holder == id).map(moved => moved.pool)
+  prove every pool in sources { pool.fallbacks.has(id) }
+  prove every sample in samples {
+    every pool in sources {
+      if study.is_in_pool(sample.block, pool, bought) {
+        could_receive(study.coverage, sample.block, id, bought)
+      }
+    }
+  } by {
+    fallback_covers(study.coverage, sample.block, id, pool.owner, bought)
+  }
+
+  less_in_each_group(
+    sources,
+    moves,
+    moved => moved.pool,
+    samples,
+    (sample, pool) => study.is_in_pool(sample.block, pool, bought),
+    sample => sample.bytes,
+  )
+  prove every moved in moves { moved.holder != id or sources.has(moved.pool) }
+  prove received(moves, id)
+    <= moves.sum(moved => if sources.has(moved.pool) { moved.bytes } else { 0 })
+  prove received(moves, id)
+    <= bytes_in(samples, block => could_receive(study.coverage, block, id, bought))
+}
+
+pub proof fn moves_fit_room(
+  study: Study,
+  moves: [Parcel],
+  at: Int,
+  id: OfferId,
+  bought: Combination,
+) {
+  require 0 <= at < study.intervals.size, id < study.offers.size
+  require study.is_steered_by(moves, at, bought)
+
+  spec spare = study.offers[id].capacity - study.bytes_won_by(:offer(id), at, bought)
+  claim 0 <= shed(moves, id) <= max(-spare, 0) and 0 <= received(moves, id) <= max(spare, 0)
+
+  prove spare == study.room(at, bought)[id]
+}
+
+proof fn nothing_moves_unless_named(study: Study, moves: [Parcel], at: Int, bought: Combination) {
+  require 0 <= at < study.intervals.size, study.is_steered_by(moves, at, bought)
+  claim every moved in moves { study.steered.has(moved.pool.owner) or moved.bytes == 0 } by {
+    prove moved.bytes <= pooled(moves, moved.pool) <= study.supply(moved.pool, at, bought)
+  }
+}
+
+proof fn parts_are_peak_traffic(
+  study: Study,
+  parts: [i128],
+  busy: [Size],
+  bought: Combination,
+  month: [Loads],
+) {
+  require parts.size == study.offers.size + other_parts.size
+  require every at in busy {
+    at < month.size
+      and study.is_shared_out(month[at], at, bought)
+      and month[at].carried.size == study.offers.size
+  }
+
+  require every part, bytes in parts { bytes == busy.sum(at => month[at].exact_parts()[part]) }
+  require parts.sum() == busy.sum(at => month[at].exact_parts().sum())
+  claim study.is_peak_traffic(parts, busy, bought, month)
+
+  prove every at in busy {
+    at < study.intervals.size and month[at].exact_parts().sum() == study.intervals[at].total
+  }
+
+  prove every id, offer in study.offers {
+    every at in busy {
+      month[at].exact_parts()[id]
+        == min(offer.capacity, study.bytes_won_by(:offer(id), at, bought))
+          + received(month[at].moves, id)
+    }
+  }
+}
+
 spec fn pair_shares(study: Study, block: Int, link: Link, first: OfferId, second: OfferId) -> Bool {
   opaque
 
