@@ -18,6 +18,10 @@ pub spec fn received(parcels: [Parcel], id: Int) -> Int {
   parcels.sum(parcel => if parcel.has_moved() and parcel.holder == id { parcel.bytes } else { 0 })
 }
 
+pub spec fn received_by_first(parcels: [Parcel], count: Int) -> Int {
+  parcels.sum(parcel => if parcel.has_moved() and parcel.holder < count { parcel.bytes } else { 0 })
+}
+
 // Whether only overflow moves, and only into the spare room of its fallbacks.
 pub spec fn fits_room(moves: [Parcel], room: [Int]) -> Bool {
   opaque
@@ -80,4 +84,8 @@ pub proof fn less_in_each_group<G: Exact + Equal, T: Exact>(
       == items.sum(item => if rest.any(group => is_in(item, group)) { bytes(item) } else { 0 })
         + items.sum(item => if is_in(item, last) { bytes(item) } else { 0 })
   }
+}
+
+pub proof fn receipts_add_up(parcels: [Parcel], count: Size) {
+  claim range_list(0, count).sum(id => received(parcels, id)) == received_by_first(parcels, count)
 }

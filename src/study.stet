@@ -10,7 +10,10 @@ import ./pools { Pools }
 import ./real_traffic { always_fits, cost_is_bounded, costs_between, traffic_fits }
 import ./routes { Combination, Link, OfferId, link_for }
 import ./steering { Parcel, Pool }
-import ./steering_rules { fits_room, is_allowed, pooled, received, shed, less_in_each_group }
+import ./steering_rules {
+  fits_room, is_allowed, pooled, received, shed, less_in_each_group, receipts_add_up,
+  received_by_first,
+}
 
 // `capacity` is for one interval.
 pub data Offer { name: Text, monthly_price: Money, capacity: ByteCount }
@@ -452,6 +455,47 @@ pub fn Study.estimates(self) -> List<Estimate> {
   busy = @busy_intervals()
   estimates = cores.map(@combinations(), bought => @estimate(bought, busy))
   estimates.sorted_by(estimate => estimate.cost)
+}
+
+// Whether the estimate and its loads meet the claims of `estimates` and `reroute`.
+pub spec fn Study.arrives_at(self, estimate: Estimate, month: [Loads], busy: [Size]) -> Bool {
+  month.size == @intervals.size
+    and @sums_up(estimate, month, busy)
+    and every at, loads in month { @is_shared_out(loads, at, estimate.bought) }
+}
+
+// **Steering never raises a total or an overfull count,** and saves just what's shown.
+pub proof fn steering_never_hurts(
+  study: Study,
+  busy: [Size],
+  steered: Estimate,
+  steered_month: [Loads],
+  plain: Estimate,
+  plain_month: [Loads],
+) {
+  require study.arrives_at(steered, steered_month, busy), plain.bought == steered.bought
+  require Study { ..study, steered: [] }.arrives_at(plain, plain_month, busy)
+  claim steered.cost <= plain.cost and steered.overfull_intervals <= plain.overfull_intervals
+  claim steered.steering_saving.units == plain.cost.units - steered.cost.units
+
+  prove every at, loads in steered_month {
+    loads.left_over() + loads.steered == plain_month[at].left_over()
+      and (plain_month[at].is_overfull or not loads.is_overfull)
+  } by {
+    steering_relieves_interval(study, loads, plain_month[at], at, plain.bought)
+  }
+
+  prove steered_month.map(loads => loads.left_over() + loads.steered)
+    == plain_month.map(loads => loads.left_over())
+  prove every size in 0..=plain_month.size {
+    steered_month[..size].count(loads => loads.is_overfull)
+      <= plain_month[..size].count(loads => loads.is_overfull)
+  }
+
+  levels = plain_month.map(loads => loads.left_over())
+  prove every level: Int {
+    if study.contract.bills_at(level, levels) { level == plain.billed_level }
+  }
 }
 
 // A measured block that some combination splits. `links` has every link that may get a part.

@@ -166,6 +166,42 @@ proof fn nothing_moves_unless_named(study: Study, moves: [Parcel], at: Int, boug
   }
 }
 
+proof fn steering_relieves_interval(
+  study: Study,
+  steered: Loads,
+  plain: Loads,
+  at: Int,
+  bought: Combination,
+) {
+  require study.is_shared_out(steered, at, bought)
+  require Study { ..study, steered: [] }.is_shared_out(plain, at, bought)
+  claim steered.left_over() + steered.steered == plain.left_over()
+  claim plain.is_overfull or not steered.is_overfull
+
+  (unsteered, moves) = (Study { ..study, steered: [] }, steered.moves)
+  nothing_moves_unless_named(unsteered, plain.moves, at, bought)
+  prove every id in 0..study.offers.size {
+    shed(plain.moves, id) == 0 and received(plain.moves, id) == 0
+  }
+
+  prove fits_room(moves, study.room(at, bought))
+  prove steered.carried.size == study.offers.size == plain.carried.size
+  prove every id, carried in steered.carried { carried == plain.carried[id] + received(moves, id) }
+  prove every moved in moves { moved.has_moved() and moved.holder < study.offers.size }
+  receipts_add_up(moves, study.offers.size)
+  prove steered.carried.sum()
+    == plain.carried.sum() + range_list(0, study.offers.size).sum(id => received(moves, id))
+  prove received_by_first(moves, study.offers.size) == steered.steered
+
+  if not plain.is_overfull {
+    unbought_offers_get_nothing(study, at, bought)
+    prove not unsteered.may_overfill(at, bought, plain.moves)
+    prove every spare in study.room(at, bought) { spare >= 0 }
+    prove moves.first() is none
+    prove not study.may_overfill(at, bought, moves)
+  }
+}
+
 proof fn parts_are_peak_traffic(
   study: Study,
   parts: [i128],
