@@ -64,7 +64,8 @@ fn offers_with_room(room: [Int]) -> OfferSet {
 type Plan {
   parcels: List<Parcel>,
   room: List<Int>,
-  receivers: OfferSet,  // had room before anything moved
+  receivers: OfferSet,               // had room before anything moved
+  exhausted: OfferSet = OfferSet(),  // have no chain to any overflow, and never will
   first_room: ProofOnly<List<Int>>,
 }
   claim are_placed(@parcels, @first_room, @receivers)
@@ -94,13 +95,13 @@ fn Plan.fill(edit self, id: OfferId) {
 }
 
 // The search is breadth first, since with longer chains `fill` could take a round for each byte.
-fn Plan.chain_to_overflow(self, first: OfferId) -> Chain? {
+fn Plan.chain_to_overflow(edit self, first: OfferId) -> Chain? {
   claim if result is some(chain) {
     is_chain_from(chain, first) and @room[chain[chain.size - 1]] < 0
   }
 
   takers = @takers_by_holder()
-  var chains: List<Chain> = [[first]], reached = OfferSet().plus(first), at = 0
+  var chains: List<Chain> = [[first]], reached = @exhausted.plus(first), at = 0
   while at < chains.size {
     invariant every chain in chains {
       is_chain_from(chain, first) and every id in chain { reached.has(id) }
@@ -122,6 +123,7 @@ fn Plan.chain_to_overflow(self, first: OfferId) -> Chain? {
     at += 1
   }
 
+  @exhausted = reached
   none
 }
 
