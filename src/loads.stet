@@ -3,7 +3,7 @@ import ./coverage { Destination }
 import ./pools { Pools }
 import ./routes { OfferId }
 import ./steering { Parcel }
-import ./steering_rules { is_allowed, received, shed }
+import ./steering_rules { is_best, received, shed }
 
 pub type ByteCount = Int where it >= 0
 
@@ -81,7 +81,7 @@ pub fn Interval.reroute(
       == min(capacities[id], sure_bytes(@samples, destinations, id)) + received(result.moves, id)
   }
 
-  claim is_allowed(result.moves, room, pool => pools.supply(@samples, pool))
+  claim is_best(result.moves, room, pool => pools.supply(@samples, pool))
   claim result.steered == result.moves.sum(moved => moved.bytes)
 
   claim result.upstream

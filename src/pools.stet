@@ -1,7 +1,7 @@
 // Groups a combination's blocks for steering, so that each interval has only a few things to move.
 import ./loads { ByteCount, Sample, bytes_in }
 import ./steering { Parcel, Pool, steer }
-import ./steering_rules { fits_room, is_allowed, pooled, received, shed }
+import ./steering_rules { fits_room, is_best, pooled, received, received_by_first, shed }
 
 pub type Pools {
   distinct: List<Pool>,
@@ -50,7 +50,7 @@ pub fn Pools.move_overflow(
 ) -> List<Parcel> {
   proved require sure.size == capacities.size
 
-  claim is_allowed(
+  claim is_best(
     result,
     range_list(0, sure.size).map(id => capacities[id] - (old sure)[id]),
     pool => @supply(samples, pool),
@@ -60,7 +60,18 @@ pub fn Pools.move_overflow(
     bytes == (old sure)[id] - shed(result, id) + received(result, id)
   }
 
-  if @distinct.is_empty() { return [] }
+  if @distinct.is_empty() {
+    prove every rival: List<Parcel>, count: Int {
+      if (every pool: Pool { pooled(rival, pool) <= @supply(samples, pool) }) {
+        received_by_first(rival, count) == 0
+      }
+    } by {
+      prove every moved in rival { moved.bytes <= pooled(rival, moved.pool) <= 0 }
+    }
+
+    return []
+  }
+
   room = List.filled_by(sure.size, id => capacities[id] - sure[id])
   prove room == range_list(0, sure.size).map(id => capacities[id] - sure[id])
   moves = steer(@parcels(samples), room)

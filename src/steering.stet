@@ -6,7 +6,10 @@ part proofs/steering
 import ./loads { ByteCount }
 import ./offer_set { OfferSet, max_offers }
 import ./routes { OfferId }
-import ./steering_rules { fits_room, is_allowed, pooled, received, shed }
+import ./steering_rules {
+  fits_room, is_allowed, is_best, less_in_each_group, pooled, receipts_add_up, received,
+  received_by_first, shed,
+}
 
 // Sure blocks that have the same offer and the same fallbacks, and so can be steered as one.
 pub data Pool { owner: OfferId, fallbacks: OfferSet }
@@ -20,30 +23,23 @@ pub fn Parcel.has_moved(self) -> Bool { @holder != @pool.owner }
 // offer's capacity less its sure traffic, so overflow is negative.
 pub fn steer(take parcels: List<Parcel>, room: [Int]) -> List<Parcel> {
   proved require every parcel in parcels { not parcel.has_moved() }
-  claim is_allowed(result, room, pool => pooled(old parcels, pool))
+  claim is_best(result, room, pool => pooled(old parcels, pool))
 
   parcels.retain(parcel => room[parcel.pool.owner] < 0)
-  prove every pool: Pool { pooled(parcels, pool) <= pooled(old parcels, pool) }
-  spec kept = parcels
   var plan = Plan { parcels, room, receivers: offers_with_room(room), first_room: proof_only(room) }
   for id in 0..room.size {
-    invariant plan.first_room == room and plan.is_within_limits()
-    invariant every pool: Pool { pooled(plan.parcels, pool) == pooled(kept, pool) }
+    invariant plan.first_room == room
+      and plan.is_within_limits()
+      and plan.has_overflowing_of(old parcels)
+    invariant plan.has_filled(id, old parcels)
 
+    spec before = plan
     plan.fill(id)
+    proof one_more_is_filled(plan, before, id, old parcels)
   }
 
   moves = plan.parcels.filter(parcel => parcel.has_moved())
-  prove every pool: Pool { pooled(moves, pool) <= pooled(plan.parcels, pool) }
-  prove every id in 0..room.size {
-    shed(moves, id) == shed(plan.parcels, id) and received(moves, id) == received(plan.parcels, id)
-  }
-
-  prove every id, spare in room {
-    if spare > 0 { shed(plan.parcels, id) == 0 } else { received(plan.parcels, id) == 0 }
-  }
-
-  prove fits_room(moves, room)
+  proof moves_are_best(moves, plan, old parcels)
   moves
 }
 
@@ -70,6 +66,7 @@ type Plan {
 }
   claim are_placed(@parcels, @first_room, @receivers)
   claim is_accounted(@parcels, @room, @first_room)
+  claim is_cut_off(@exhausted, @parcels, @receivers)
 
 // The offers that may hold the pool's bytes. Any other that was full would have to shed its own.
 fn Pool.takers(self, receivers: OfferSet) -> OfferSet {
@@ -84,10 +81,11 @@ type Chain = List<OfferId>
 // Gives the offer as much as it can get, while those before it keep as much as they have.
 fn Plan.fill(edit self, id: OfferId) {
   proved require @is_within_limits()
-  claim @is_within_limits() and @follows(old self)
+  claim @is_within_limits() and @follows(old self) and @only_adds_to(id, old self)
+  claim id < @room.size and (@room[id] <= 0 or @exhausted.has(id))
 
   while @room[id] > 0 {
-    invariant @is_within_limits() and @follows(old self)
+    invariant @is_within_limits() and @follows(old self) and @only_adds_to(id, old self)
 
     chain = @chain_to_overflow(id) else return
     @pull_along(chain)
@@ -96,21 +94,25 @@ fn Plan.fill(edit self, id: OfferId) {
 
 // The search is breadth first, since with longer chains `fill` could take a round for each byte.
 fn Plan.chain_to_overflow(edit self, first: OfferId) -> Chain? {
+  proved require @is_within_limits() and (@room.get(first) else 0) > 0
+  claim @is_within_limits() and @follows(old self)
   claim if result is some(chain) {
-    is_chain_from(chain, first) and @room[chain[chain.size - 1]] < 0
+    is_chain_from(chain, first, @exhausted) and @room[chain[chain.size - 1]] < 0
+  } else {
+    @exhausted.has(first)
   }
 
   takers = @takers_by_holder()
   var chains: List<Chain> = [[first]], reached = @exhausted.plus(first), at = 0
   while at < chains.size {
-    invariant every chain in chains {
-      is_chain_from(chain, first) and every id in chain { reached.has(id) }
-    }
+    invariant @is_searched_up_to(at, chains, first, reached, takers)
 
     last = chains[at][chains[at].size - 1]
     for giver, room in @room {
-      invariant every chain in chains {
-        is_chain_from(chain, first) and every id in chain { reached.has(id) }
+      invariant @is_searched_up_to(at, chains, first, reached, takers)
+      invariant at < chains.size and chains[at].last() == last
+      invariant every done in 0..min(giver, max_offers) {
+        reached.has(done) or not takers[done].has(last)
       }
 
       if reached.has(giver) or not takers[giver].has(last) { continue }
@@ -118,6 +120,7 @@ fn Plan.chain_to_overflow(edit self, first: OfferId) -> Chain? {
       if room < 0 { return longer }
       chains.push(longer)
       reached = reached.plus(giver)
+      prove chains[chains.size - 1].last() == giver
     }
 
     at += 1
@@ -129,8 +132,12 @@ fn Plan.chain_to_overflow(edit self, first: OfferId) -> Chain? {
 
 // For each offer, those that may take some of what it holds.
 fn Plan.takers_by_holder(self) -> [OfferSet; max_offers] {
+  claim has_takers_of(@parcels, result, @receivers)
+
   var takers = [OfferSet(); max_offers]
-  for parcel in @parcels {
+  for done, parcel in @parcels {
+    invariant has_takers_of(@parcels[..done], takers, @receivers)
+
     if parcel.bytes > 0 {
       takers[parcel.holder] = takers[parcel.holder].union(parcel.pool.takers(@receivers))
     }
@@ -141,9 +148,11 @@ fn Plan.takers_by_holder(self) -> [OfferSet; max_offers] {
 
 // The first offer gains what the last one sheds, and those between take as much as they give.
 fn Plan.pull_along(edit self, chain: Chain) {
-  proved require chain.size > 0 and is_chain_from(chain, chain[0]) and @is_within_limits()
+  proved require chain.size > 0
+    and is_chain_from(chain, chain[0], @exhausted)
+    and @is_within_limits()
   proved require (@room.get(chain[0]) else 0) > 0 and (@room.get(chain[chain.size - 1]) else 0) < 0
-  claim @is_within_limits() and @follows(old self)
+  claim @is_within_limits() and @follows(old self) and @only_adds_to(chain[0], old self)
 
   (first, last) = (chain[0], chain[chain.size - 1])
   var bytes = min(@room[first], -@room[last])
@@ -183,6 +192,7 @@ fn Plan.passable(self, giver: OfferId, taker: OfferId) -> Int {
 
 fn Plan.hand_over(edit self, giver: OfferId, taker: OfferId, bytes: Int) {
   proved require giver != taker and 0 <= bytes <= passable_in(@parcels, giver, taker, @receivers)
+  proved require not @exhausted.has(giver)
   claim @follows(old self)
   claim every id, spare in @room {
     spare + (if id == taker { bytes } else { 0 })
@@ -197,6 +207,7 @@ fn Plan.hand_over(edit self, giver: OfferId, taker: OfferId, bytes: Int) {
   var left = bytes
   for at in 0..@parcels.size {
     invariant @parcels.size == (old @parcels).size and are_placed(@parcels, @first_room, @receivers)
+    invariant is_cut_off(@exhausted, @parcels, @receivers)
     invariant every later in at..@parcels.size { @parcels[later] == (old @parcels)[later] }
     invariant 0 <= left
       and left == bytes - passable_in((old @parcels)[..at], giver, taker, @receivers)

@@ -7,7 +7,7 @@ pub spec fn pooled(parcels: [Parcel], pool: Pool) -> Int {
 }
 
 pub spec fn shed(parcels: [Parcel], id: Int) -> Int {
-  parcels.sum(parcel => if parcel.has_moved() and parcel.pool.owner == id {
+  parcels.sum(parcel => if parcel.pool.owner == id and parcel.holder != id {
     parcel.bytes
   } else {
     0
@@ -15,11 +15,19 @@ pub spec fn shed(parcels: [Parcel], id: Int) -> Int {
 }
 
 pub spec fn received(parcels: [Parcel], id: Int) -> Int {
-  parcels.sum(parcel => if parcel.has_moved() and parcel.holder == id { parcel.bytes } else { 0 })
+  parcels.sum(parcel => if parcel.holder == id and parcel.pool.owner != id {
+    parcel.bytes
+  } else {
+    0
+  })
 }
 
 pub spec fn received_by_first(parcels: [Parcel], count: Int) -> Int {
-  parcels.sum(parcel => if parcel.has_moved() and parcel.holder < count { parcel.bytes } else { 0 })
+  parcels.sum(parcel => if parcel.holder < count and parcel.holder != parcel.pool.owner {
+    parcel.bytes
+  } else {
+    0
+  })
 }
 
 // Whether only overflow moves, and only into the spare room of its fallbacks.
@@ -40,6 +48,18 @@ pub spec fn fits_room(moves: [Parcel], room: [Int]) -> Bool {
 
 pub spec fn is_allowed(moves: [Parcel], room: [Int], supply: fn(Pool) -> Int) -> Bool {
   fits_room(moves, room) and every pool: Pool { pooled(moves, pool) <= supply(pool) }
+}
+
+// Whether the moves are allowed, and no others give more to the first offer, or to the first two
+// between them, and so on up to all the offers.
+pub spec fn is_best(moves: [Parcel], room: [Int], supply: fn(Pool) -> Int) -> Bool {
+  is_allowed(moves, room, supply) and every rival: List<Parcel> {
+    if is_allowed(rival, room, supply) {
+      every count in 1..=room.size {
+        received_by_first(rival, count) <= received_by_first(moves, count)
+      }
+    }
+  }
 }
 
 // If the parcels have no more bytes than the items in each group, nor do they in all the groups

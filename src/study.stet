@@ -11,7 +11,7 @@ import ./real_traffic { always_fits, cost_is_bounded, costs_between, traffic_fit
 import ./routes { Combination, Link, OfferId, link_for }
 import ./steering { Parcel, Pool }
 import ./steering_rules {
-  fits_room, is_allowed, pooled, received, shed, less_in_each_group, receipts_add_up,
+  fits_room, is_best, pooled, received, shed, less_in_each_group, receipts_add_up,
   received_by_first,
 }
 
@@ -82,13 +82,14 @@ pub spec fn Study.supply(self, pool: Pool, at: Int, bought: Combination) -> Int 
   bytes_in(@intervals[at].samples, block => @is_in_pool(block, pool, bought))
 }
 
-// Whether these moves steer `intervals[at]` by the rules.
+// Whether these moves steer `intervals[at]` by the rules, as much as they allow and to the first
+// offers.
 pub spec fn Study.is_steered_by(self, moves: [Parcel], at: Int, bought: Combination) -> Bool {
   opaque
 
   require 0 <= at < @intervals.size
 
-  is_allowed(moves, @room(at, bought), pool => @supply(pool, at, bought))
+  is_best(moves, @room(at, bought), pool => @supply(pool, at, bought))
 }
 
 // Whether a bought offer has no room for its own blocks, and all of those that it has a part of,
@@ -155,6 +156,18 @@ pub fn Study.reroute(self, bought: Combination) -> List<Loads> {
     every id, carried in loads.carried {
       carried <= bytes_in(@intervals[at].samples, block => @coverage.is_covered_by(block, id))
     }
+  }
+
+  // **Only a named offer's overflow is steered,** and only into spare room.
+  claim every at, loads in result {
+    every id, offer in @offers {
+      spare = offer.capacity - @bytes_won_by(:offer(id), at, bought)
+      received(loads.moves, id) <= max(spare, 0)
+        and shed(loads.moves, id) <= if @steered.has(id) { max(-spare, 0) } else { 0 }
+    }
+  } by {
+    moves_fit_room(self, loads.moves, at, id, bought)
+    nothing_moves_unless_named(self, loads.moves, at, bought)
   }
 
   destinations = List.filled_by(@coverage.blocks.size, at => @coverage.destination(at, bought))
