@@ -177,11 +177,7 @@ pub fn Coverage.fallbacks(self, at: Size, owner: OfferId, bought: Combination) -
   claim every id: OfferId { result.has(id) == @is_fallback(at, id, owner, bought) }
 
   var found = OfferSet()
-  for done, id in bought {
-    invariant every other: OfferId {
-      found.has(other) == (bought[..done].has(other) and @is_fallback(at, other, owner, bought))
-    }
-
+  for id in bought {
     if id != owner and @destination(at, [id]) is :sure(:offer(_)) { found = found.plus(id) }
   }
 

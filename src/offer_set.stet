@@ -39,8 +39,3 @@ pub fn OfferSet.intersection(self, other: OfferSet) -> OfferSet {
 
   OfferSet { bits: @bits & other.bits }
 }
-
-pub proof fn same_offers_are_equal(one: OfferSet, other: OfferSet) {
-  require every id in 0..max_offers { one.has(id) == other.has(id) }
-  claim one == other
-}

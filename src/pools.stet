@@ -1,7 +1,7 @@
 // Groups a combination's blocks for steering, so that each interval has only a few things to move.
 import ./loads { ByteCount, Sample, bytes_in }
 import ./steering { Parcel, Pool, steer }
-import ./steering_rules { fits_room, is_best, pooled, received, received_by_first, shed }
+import ./steering_rules { is_best, pooled, received, received_by_first, shed }
 
 pub type Pools {
   distinct: List<Pool>,
@@ -76,7 +76,6 @@ pub fn Pools.move_overflow(
   prove room == range_list(0, sure.size).map(id => capacities[id] - sure[id])
   moves = steer(@parcels(samples), room)
   for done, moved in moves {
-    invariant sure.sum() == (old sure).sum()
     invariant every id, bytes in sure {
       bytes == (old sure)[id] - shed(moves[..done], id) + received(moves[..done], id)
     }
@@ -95,10 +94,6 @@ fn Pools.parcels(self, samples: [Sample]) -> List<Parcel> {
 
   var parcels = @distinct.map(pool => Parcel { pool, holder: pool.owner, bytes: 0 })
   for done, sample in samples {
-    invariant every at, parcel in parcels {
-      parcel.pool == @distinct[at] and not parcel.has_moved()
-    }
-
     invariant every pool: Pool { pooled(parcels, pool) == @supply(samples[..done], pool) }
 
     if @positions[sample.block] is some(at) { parcels[at].bytes += sample.bytes }

@@ -28,9 +28,7 @@ pub fn steer(take parcels: List<Parcel>, room: [Int]) -> List<Parcel> {
   parcels.retain(parcel => room[parcel.pool.owner] < 0)
   var plan = Plan { parcels, room, receivers: offers_with_room(room), first_room: proof_only(room) }
   for id in 0..room.size {
-    invariant plan.first_room == room
-      and plan.is_within_limits()
-      and plan.has_overflowing_of(old parcels)
+    // No allowed moves give more to the offers so far, and the rest have received nothing yet.
     invariant plan.has_filled(id, old parcels)
 
     spec before = plan
@@ -48,8 +46,6 @@ fn offers_with_room(room: [Int]) -> OfferSet {
 
   var offers = OfferSet()
   for id, spare in room {
-    invariant every other: OfferId { offers.has(other) == (other < id and room[other] > 0) }
-
     if spare > 0 { offers = offers.plus(id) }
   }
 
@@ -135,9 +131,7 @@ fn Plan.takers_by_holder(self) -> [OfferSet; max_offers] {
   claim has_takers_of(@parcels, result, @receivers)
 
   var takers = [OfferSet(); max_offers]
-  for done, parcel in @parcels {
-    invariant has_takers_of(@parcels[..done], takers, @receivers)
-
+  for parcel in @parcels {
     if parcel.bytes > 0 {
       takers[parcel.holder] = takers[parcel.holder].union(parcel.pool.takers(@receivers))
     }

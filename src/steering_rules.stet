@@ -91,18 +91,10 @@ pub proof fn less_in_each_group<G: Exact + Equal, T: Exact>(
   last = groups.last() else return
   rest = groups[..groups.size - 1]
   less_in_each_group(rest, parcels, group_of, items, is_in, bytes)
-  if rest.has(last) {
-    prove parcels.sum(parcel => if groups.has(group_of(parcel)) { parcel.bytes } else { 0 })
-      == parcels.sum(parcel => if rest.has(group_of(parcel)) { parcel.bytes } else { 0 })
-    prove items.sum(item => if groups.any(group => is_in(item, group)) { bytes(item) } else { 0 })
-      >= items.sum(item => if rest.any(group => is_in(item, group)) { bytes(item) } else { 0 })
-  } else {
+  if not rest.has(last) {
     prove parcels.sum(parcel => if groups.has(group_of(parcel)) { parcel.bytes } else { 0 })
       == parcels.sum(parcel => if rest.has(group_of(parcel)) { parcel.bytes } else { 0 })
         + parcels.sum(parcel => if group_of(parcel) == last { parcel.bytes } else { 0 })
-    prove items.sum(item => if groups.any(group => is_in(item, group)) { bytes(item) } else { 0 })
-      == items.sum(item => if rest.any(group => is_in(item, group)) { bytes(item) } else { 0 })
-        + items.sum(item => if is_in(item, last) { bytes(item) } else { 0 })
   }
 }
 

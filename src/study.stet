@@ -5,7 +5,6 @@ import cores
 import ./billing { Contract, Money }
 import ./coverage { Coverage, Destination }
 import ./loads { ByteCount, Interval, Loads, bytes_in, other_parts, possible_bytes, sure_bytes }
-import ./offer_set { same_offers_are_equal }
 import ./pools { Pools }
 import ./real_traffic { always_fits, cost_is_bounded, costs_between, traffic_fits }
 import ./routes { Combination, Link, OfferId, link_for }
@@ -239,12 +238,6 @@ fn Study.pool(self, block: Size, destination: Destination, bought: Combination) 
   :sure(:offer(owner)) = destination else return none
   if not @steered.has(owner) { return none }
   fallbacks = @coverage.fallbacks(block, owner, bought)
-  prove every pool: Pool {
-    if @is_in_pool(block, pool, bought) { pool.owner == owner and pool.fallbacks == fallbacks }
-  } by {
-    same_offers_are_equal(pool.fallbacks, fallbacks)
-  }
-
   if fallbacks.is_empty() { none } else { Pool { owner, fallbacks } }
 }
 
@@ -498,8 +491,6 @@ pub proof fn steering_never_hurts(
     steering_relieves_interval(study, loads, plain_month[at], at, plain.bought)
   }
 
-  prove steered_month.map(loads => loads.left_over() + loads.steered)
-    == plain_month.map(loads => loads.left_over())
   prove every size in 0..=plain_month.size {
     steered_month[..size].count(loads => loads.is_overfull)
       <= plain_month[..size].count(loads => loads.is_overfull)

@@ -175,8 +175,6 @@ pub proof fn traffic_fits(study: Study, bought: Combination, estimated: [Loads])
       }
     }
   } by {
-    prove study.is_steered_by(estimated[at].moves, at, bought)
-    prove not study.may_overfill(at, bought, estimated[at].moves)
     unbought_offers_get_nothing(study, at, bought)
     prove every id, offer in study.offers {
       really_sent(rows, estimated[at].moves, id, study, bought) <= offer.capacity

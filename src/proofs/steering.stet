@@ -202,7 +202,6 @@ proof fn one_more_is_filled(plan: Plan, before: Plan, id: OfferId, given: [Parce
     receipts_add_up(before.parcels, fewer)
   }
 
-  prove plan.has_served(id + 1)
   prove every rival: List<Parcel> {
     if is_allowed(rival, plan.first_room, pool => pooled(given, pool)) {
       received_by_first(rival, id + 1) <= received_by_first(plan.parcels, id + 1)
@@ -211,8 +210,6 @@ proof fn one_more_is_filled(plan: Plan, before: Plan, id: OfferId, given: [Parce
     exhausted_get_the_most(plan, rival, given)
     served_get_the_most(plan, rival, id + 1)
   }
-
-  prove is_most(received_by_first(plan.parcels, id + 1), id + 1, given, plan.first_room)
 }
 
 spec fn moved_where(parcels: [Parcel], passes: fn(Parcel) -> Bool) -> Int {
@@ -240,7 +237,6 @@ proof fn less_for_each_offer(
   last = count - 1
   less_for_each_offer(less, more, last, offer, is_chosen)
   with_one_more_offer(less, last, offer, is_chosen)
-  with_one_more_offer(more, last, offer, is_chosen)
 }
 
 proof fn with_one_more_offer(
@@ -332,7 +328,6 @@ proof fn served_get_the_most(plan: Plan, rival: [Parcel], count: Size) {
 
   (own, inside) = (plan.parcels, plan.exhausted)
   moves_follow_room(plan)
-  prove every id in 0..count { inside.has(id) or received(rival, id) <= received(own, id) }
   less_for_each_offer(rival, own, count, parcel => parcel.holder, id => not inside.has(id))
   prove every parcel in own {
     if parcel.has_moved() and parcel.holder >= count { parcel.bytes == 0 }
@@ -343,9 +338,6 @@ proof fn served_get_the_most(plan: Plan, rival: [Parcel], count: Size) {
   prove received_by_first(rival, count)
     <= moved_where(rival, parcel => inside.has(parcel.holder))
       + moved_where(rival, parcel => parcel.holder < count and not inside.has(parcel.holder))
-  prove received_by_first(own, count)
-    == moved_where(own, parcel => inside.has(parcel.holder))
-      + moved_where(own, parcel => parcel.holder < count and not inside.has(parcel.holder))
 }
 
 proof fn moves_are_best(moves: [Parcel], plan: Plan, given: [Parcel]) {
@@ -356,20 +348,9 @@ proof fn moves_are_best(moves: [Parcel], plan: Plan, given: [Parcel]) {
   claim is_best(moves, plan.first_room, pool => pooled(given, pool))
 
   room = plan.first_room
-  prove every pool: Pool {
-    pooled(moves, pool) <= pooled(plan.parcels, pool) <= pooled(given, pool)
-  }
-
   prove every id in 0..room.size {
     shed(moves, id) == shed(plan.parcels, id) and received(moves, id) == received(plan.parcels, id)
   }
 
-  prove fits_room(moves, room) by { moves_follow_room(plan) }
-  prove every count in 1..=room.size {
-    received_by_first(moves, count) == received_by_first(plan.parcels, count)
-  }
-
-  prove every count in 1..=room.size {
-    is_most(received_by_first(moves, count), count, given, room)
-  }
+  prove fits_room(moves, room)
 }

@@ -86,8 +86,6 @@ proof fn block_has_one_pool(study: Study, block: Size, bought: Combination) {
     measured = study.coverage.blocks[block]
     prove link_for(study.coverage.routes, bought, measured.family, measured.span.first)
       == :offer(one.owner)
-    prove one.owner == other.owner
-    same_offers_are_equal(one.fallbacks, other.fallbacks)
   }
 }
 
@@ -155,8 +153,6 @@ pub proof fn moves_fit_room(
 
   spec spare = study.offers[id].capacity - study.bytes_won_by(:offer(id), at, bought)
   claim 0 <= shed(moves, id) <= max(-spare, 0) and 0 <= received(moves, id) <= max(spare, 0)
-
-  prove spare == study.room(at, bought)[id]
 }
 
 proof fn nothing_moves_unless_named(study: Study, moves: [Parcel], at: Int, bought: Combination) {
@@ -185,12 +181,8 @@ proof fn steering_relieves_interval(
   }
 
   prove fits_room(moves, study.room(at, bought))
-  prove steered.carried.size == study.offers.size == plain.carried.size
   prove every id, carried in steered.carried { carried == plain.carried[id] + received(moves, id) }
-  prove every moved in moves { moved.has_moved() and moved.holder < study.offers.size }
   receipts_add_up(moves, study.offers.size)
-  prove steered.carried.sum()
-    == plain.carried.sum() + range_list(0, study.offers.size).sum(id => received(moves, id))
   prove received_by_first(moves, study.offers.size) == steered.steered
 
   if not plain.is_overfull {
