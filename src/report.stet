@@ -1,10 +1,11 @@
 // Writes up a study.
+import cores
 import csv
 import time { Timestamp }
 import unicode { Align }
 import ./billing { Contract }
 import ./loads { other_parts }
-import ./routes { Link }
+import ./routes { Combination, Link }
 import ./study { Estimate, Study }
 
 // `spellings` has the text of each measured block.
@@ -20,20 +21,31 @@ pub fn summary(study: Study, spellings: [Text], most_unsure: Size) -> Text {
 
 // Prints CSV with the exact bytes on each link, for every combination and interval.
 pub fn ledger<E>(study: Study, print: fn([u8]) fails E) {
-  var writer = csv.Writer.for_people(',', line_ending: :lf)
+  var writer = ledger_writer()
   writer.write_row(["offers", "interval"] + traffic_columns(study))
-  for bought in study.combinations() {
-    name = study.name_of(bought)
-    for at, loads in study.reroute(bought) {
-      interval = study.intervals[at]
-      parts = loads.parts().map(bytes => "{bytes}")
-      var row = [name, "{Timestamp.of(interval.start)}"] + parts + ["{interval.total}"]
-      if study.is_steering() { row.push("{loads.steered}") }
-      writer.write_row(row)
-    }
+  print(writer.take_text())
 
-    print(writer.take_text())
+  // Steering a month is too slow for one core, and the whole ledger is too large to hold.
+  combinations = study.combinations()
+  for batch in combinations.chunks(cores.count()) {
+    for rows in cores.map(batch, bought => ledger_rows(study, bought)) { print(rows) }
   }
+}
+
+fn ledger_writer() -> csv.Writer { csv.Writer.for_people(',', line_ending: :lf) }
+
+fn ledger_rows(study: Study, bought: Combination) -> Text {
+  var writer = ledger_writer()
+  name = study.name_of(bought)
+  for at, loads in study.reroute(bought) {
+    interval = study.intervals[at]
+    parts = loads.parts().map(bytes => "{bytes}")
+    var row = [name, "{Timestamp.of(interval.start)}"] + parts + ["{interval.total}"]
+    if study.is_steering() { row.push("{loads.steered}") }
+    writer.write_row(row)
+  }
+
+  writer.take_text()
 }
 
 fn period(study: Study) -> Text {
