@@ -25,7 +25,7 @@ pub fn steer(take parcels: List<Parcel>, room: [Int]) -> List<Parcel> {
   proved require every parcel in parcels { not parcel.has_moved() }
   claim is_best(result, room, pool => pooled(old parcels, pool))
 
-  parcels.retain(parcel => room[parcel.pool.owner] < 0)
+  parcels.retain(parcel => parcel.bytes > 0 and room[parcel.pool.owner] < 0)
   var plan = Plan { parcels, room, receivers: offers_with_room(room), first_room: proof_only(room) }
   for id in 0..room.size {
     // No allowed moves give more to the offers so far, and the rest have received nothing yet.
