@@ -59,24 +59,37 @@ block            may go to           peak Mbps
 | `--percentile N` | The percentile of the intervals that it bills | 95 |
 | `--interval-seconds N` | The length of each interval | 300 |
 | `--unsure N` | How many unsure blocks to list | 20 |
+| `--steer NAMES` | The offers whose overflow can be moved to other offers, joined by `+`, as in `video+search` | |
 | `--ledger` | Print CSV instead, with the exact bytes on each link for every combination and interval. A warning of skipped intervals then goes to standard error | |
 
 It exits with 1 for wrong data, 2 for a wrong option or a file that can't be read, and 3 if output was lost. A closed pipe ends it with 141.
 
 A month of five-minute totals for 2,000 blocks, against a million routes, took 1.1 GB on four cores, and 11 seconds with 5 offers or 97 with 12.
 
+## Steering
+With `--steer`, a named offer's overflow moves into the spare room of its blocks' **fallbacks**, which are the other bought offers that would win every address of the block if bought alone. As much moves as can, and the offers that are listed first receive first. Unsure traffic never moves, and no room is kept for it.
+
+The figures are then all after steering, so an offer's column includes what it receives, and overflow is what's left. There are two more columns:
+- **From steering** is the combination's total without `--steer`, less its total with it. It supposes that the networks move their traffic as well as it can be moved.
+- **Steered,** in the peak table and the ledger, is the traffic that moved. The offers' columns already count it.
+
+A month of 2,000 blocks with 12 offers, all named and each advertising a random half of them, took 3 minutes and 500 MB on four cores, against 1 minute without `--steer`. Its 6 GB ledger took 3.5 minutes.
+
 ## What's proved
 For any routes, traffic, contract and combination, once they've been read, and up to the figures that are handed to the report:
 - **Nothing is lost or counted twice.** In every interval, the offers' bytes and the upstream, overflow and unsure bytes add up exactly to what was measured.
 - **The most specific block wins,** among the routes of the address's own family that the upstream or a bought offer advertises. A tie goes to the offer that's listed first, and the upstream comes last. A block's length gives its exact size, and of two blocks that share an address, the longer is inside the shorter.
 - **A measured block is sure exactly when one link wins all of its addresses.** Otherwise it's unsure.
-- **An offer carries its sure traffic, up to its capacity, and nothing else.** It carries nothing from a block that it only partly covers, and nothing at all unless it's bought.
-- **You'd pay no more than the total,** however each row's bytes are spread over the addresses of its block, and no less than the cost behind "at most". What you'd really pay is defined in src/real_traffic.stet. It supposes that traffic follows the routes, and that a full link's overflow goes to the upstream.
+- **An offer carries its sure traffic, up to its capacity, and nothing else but what's steered to it.** It carries nothing from a block that it only partly covers, and nothing at all unless it's bought.
+- **Steering moves only a named offer's overflow, and only into the spare room of a fallback,** which is bought and advertises the whole block. Sure blocks with the same offer and the same fallbacks are taken together, and shed no more than their bytes between them. If no offer is named, nothing moves.
+- **No other moves within those rules would move more,** or give more to the first offer, to the first two between them, and so on. The steered bytes are just those that moved.
+- **Steering never raises a total or an overfull count,** and "from steering" is exactly the difference between the two totals.
+- **You'd pay no more than the total,** however each row's bytes are spread over the addresses of its block, and no less than the cost behind "at most". What you'd really pay is defined in src/real_traffic.stet. It supposes that traffic follows the routes, that steering makes just the moves that were worked out, and that the rest of a full link's overflow goes to the upstream.
 - **The total is exactly the fees plus the charge for what no offer surely carries.** The cost behind "at most" is the same, once each offer has filled its spare room with unsure traffic that it may get.
-- **If overfull is 0, no offer gets more than its capacity in any interval,** however each row's bytes are spread over the addresses of its block. The count is of just the intervals in which some bought offer's sure traffic, plus all of the split blocks that it has a part of, is more than its capacity.
+- **If overfull is 0, no offer gets more than its capacity in any interval,** however each row's bytes are spread over the addresses of its block. The count is of just the intervals in which some bought offer's sure traffic after steering, plus all of the split blocks that it has a part of, is more than its capacity.
 - **The unsure blocks are just those that some combination splits,** each with the links that get a part.
 - The percentile of a series is the lowest level that that share of its intervals stays within. The charge for a level is the price of its rate, or of the commit if that's more, rounded half up to the centavo. The fees are the bought offers' prices, and the cheapest combination comes first.
-- The busy intervals are just those at or above the level that's billed with no offers. The peak bytes add up to their traffic, and an offer's are what it carries in them. The same goes for the upstream, overflow and unsure bytes.
+- The busy intervals are just those at or above the level that's billed with no offers. The peak bytes add up to their traffic, and an offer's are what it carries in them. The same goes for the upstream, overflow, unsure and steered bytes.
 
 The proofs are about the runs that give an answer. That a valid input gets one is only tested.
 
@@ -84,7 +97,7 @@ The proofs are about the runs that give an answer. That a valid input gets one i
 That a block from the Go code is no longer than its family's addresses, and has no bits set past its length. The program panics otherwise. The proofs take the Go code's word for a block's family, address and length.
 
 ## What's only tested
-- **From the files to the output.** Generated files and options go through the whole command, and every line of the ledger and the summary is compared with a slow model's (src/plain_study.tests). These have up to 3 offers, 6 intervals and 16 rows of both families. With the examples, that's all that checks reading the files and options, turning capacities into bytes, bytes into rates and costs into savings, the unsure blocks' rates and order, the order of equal costs, showing the commit as the billed rate, the warning of skipped intervals, the line that explains overfull, and printing.
+- **From the files to the output.** Generated files and options go through the whole command, and every line of the ledger and the summary is compared with a slow model's (src/plain_study.tests). These have up to 3 offers, 6 intervals and 16 rows of both families, with and without `--steer`. With the examples, that's all that checks reading the files and options, turning capacities into bytes, bytes into rates and costs into savings, the unsure blocks' rates and order, the order of equal costs, showing the commit as the billed rate, the warning of skipped intervals, the line that explains overfull, and printing.
 - **The Go code,** on generated blocks of every length in both families, its refusal of mixed forms, and the block that it advises instead.
 - That both estimates are the real cost if single addresses are measured. Otherwise they're only bounds, which the real cost can't always reach.
 - That every combination is listed once, for each number of offers up to 12.
@@ -92,6 +105,7 @@ That a block from the Go code is no longer than its family's addresses, and has 
 - That columns are found in any order and spacing.
 - That deeply nested or repeated routes don't multiply the memory that's needed.
 - That the ledger's warning comes before its CSV.
-- A whole month with 12 offers, through the built program.
+- That the search for what to steer ends, and quickly. Its answers are also compared with a library's maximum flow, with up to 12 offers.
+- A whole month with 12 offers, through the built program, with and without `--steer`.
 
 NOTES.md has the assumptions behind the estimates.
