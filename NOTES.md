@@ -1,12 +1,12 @@
 # Notes
 
 ## Open questions
-None.
+**With `--have`, what do I pay today if the offers that I have split a measured block?** The files then only give a range, and the ticket's cases don't cover it. Subtracting the two totals would break rule 3: if the exchange covers half of a block and a new offer wins all of it, the whole block would count as a sure saving, though the exchange may carry it already. So `sure saving` is measured from the least that I may pay today, and `at most` from the most. That's always safe, but it also lowers the sure saving of an offer that has nothing to do with that block. Is that too cautious? Measuring the block in smaller parts settles it.
 
 ## Rules that must always hold
 1. In every interval, the traffic across all links adds up exactly to what I measured. Nothing is lost, and overlapping offers never count it twice.
 2. The most specific advertised block wins. With `--steer`, it still decides whose traffic it is.
-3. A measured block that an offer only partly covers is never counted as a sure saving.
+3. A measured block that an offer only partly covers is never counted as a sure saving. That goes for an offer that I already have, too.
 4. No connection carries more than its capacity, and one that I don't buy carries nothing.
 5. IPv4 and IPv6 are never mistaken for each other, and a block that mixes their forms is refused.
 6. Wherever the traffic really is inside its measured blocks, I'd pay no more than the monthly cost that's shown.
@@ -14,6 +14,8 @@ None.
 8. Steering moves only a named offer's overflow, and only into the spare room of a bought offer that advertises the whole block.
 9. Steering never raises a combination's total or its overfull count.
 10. With steering, rules 1, 6 and 7 hold of the traffic once it has moved.
+11. Each combination that includes all the offers that I have is listed once, and no other is.
+12. Apart from its two savings, a row's figures are the same with `--have` as without it.
 
 ## Other rules
 - The upstream bills a percentile of the intervals, the 95th by default.
@@ -45,3 +47,11 @@ None.
 - Billed Mbps, costs, savings and the order of the rows are after steering. `from steering` is the combination's total without `--steer`, less its total with it. Steering has no part in which intervals are the busiest, or which blocks are unsure.
 - In the peak table and the ledger, an offer's column includes what it receives, `overflow` is what's left, and `steered`, after `total`, is what moved.
 - The new columns, and the summary's line that names the offers in the file's order, appear even if nothing moves. The ledger doesn't print that line.
+
+### With `--have NAMES`
+- NAMES are read and refused as for `--steer`, and the last `--have` counts. The offers stay in the files, and count towards the limit of 12.
+- The two tables and the ledger keep their order, and a row's name and fees include the offers that I have.
+- `sure saving` is the least that I may pay today, with just those offers, less the row's total. `at most` is today's total less the least that the row may cost. Both are after any steering, and both are 0 in today's own row.
+- `Already connected to NAMES`, in the file's order, comes after the summary's first line and any warning, and before the line about steering. The ledger doesn't print it.
+- Only the rows that are listed decide whether the line that explains overfull appears.
+- The busiest intervals and the unsure blocks still come from all the combinations, listed or not.
