@@ -82,14 +82,15 @@ fn costs(study: Study, estimates: [Estimate]) -> Text {
 
   var rows: List<List<Text>> = [headings + ["overfull"]]
   for estimate in estimates {
+    saving = estimate.saving_over(today)
     var row: List<Text> = [
       study.name_of(estimate.bought),
       mbps(study.contract.invoiced_bytes(estimate.billed_level), 1, study.contract),
       "{estimate.cost - estimate.fees}",
       "{estimate.fees}",
       "{estimate.cost}",
-      "{today.cost - estimate.cost}",
-      "{today.cost - estimate.cost_at_best}",
+      "{saving.sure}",
+      "{saving.at_most}",
     ]
 
     if study.is_steering() { row.push("{estimate.steering_saving}") }

@@ -2,7 +2,7 @@
 part proofs/study
 
 import cores
-import ./billing { Contract, Money }
+import ./billing { Contract, Money, Reais }
 import ./coverage { Coverage, Destination }
 import ./loads { ByteCount, Interval, Loads, bytes_in, other_parts, possible_bytes, sure_bytes }
 import ./pools { Pools }
@@ -27,10 +27,14 @@ pub data Study {
 
 pub fn Study.is_steering(self) -> Bool { not @steered.is_empty() }
 
-// Those with fewer offers come first.
-pub fn Study.combinations(self) -> List<Combination> {
+// Those that include all the offers in `have`. Those with fewer offers come first.
+pub fn Study.combinations(self, have: Combination = []) -> List<Combination> {
   var all: List<Combination> = [[]]
-  for id in 0..@offers.size { all.append(all.map(bought => bought + [id])) }
+  for id in 0..@offers.size {
+    extended = all.map(bought => bought + [id])
+    all = if have.has(id) { extended } else { all + extended }
+  }
+
   all.sorted_by(bought => bought.size)
 }
 
@@ -267,6 +271,15 @@ pub data Estimate {
   overfull_intervals: Size,  // out of all of them, and not just the busy ones
 }
 
+pub data Saving { sure: Reais, at_most: Reais }
+
+// Today's cost is a range too, if the offers that I have split a block. They may already carry it,
+// so the sure saving starts from the low end.
+pub fn Estimate.saving_over(self, today: Estimate) -> Saving {
+  if @bought == today.bought { return Saving { sure: 0, at_most: 0 } }
+  Saving { sure: today.cost_at_best - @cost, at_most: today.cost - @cost_at_best }
+}
+
 pub spec fn Study.fee_centavos(self, bought: Combination) -> Int {
   bought.sum(id => if @offers.get(id) is some(offer) { offer.monthly_price.units } else { 0 })
 }
@@ -404,7 +417,7 @@ fn add_up_parts(month: [Loads], busy: [Size], offers: Size) -> List<i128> {
 }
 
 // The cheapest comes first, and a tie goes to the one with fewer offers.
-pub fn Study.estimates(self) -> List<Estimate> {
+pub fn Study.estimates(self, have: Combination = []) -> List<Estimate> {
   // **Wherever the traffic really is, the month costs no more than is shown,** nor less than at
   // best.
   claim if succeeds {
@@ -453,13 +466,13 @@ pub fn Study.estimates(self) -> List<Estimate> {
   }
 
   claim if succeeds {
-    result.size == @combinations().size and every bought in @combinations() {
+    result.size == @combinations(have).size and every bought in @combinations(have) {
       any estimate in result { estimate.bought == bought }
     }
   }
 
   busy = @busy_intervals()
-  estimates = cores.map(@combinations(), bought => @estimate(bought, busy))
+  estimates = cores.map(@combinations(have), bought => @estimate(bought, busy))
   estimates.sorted_by(estimate => estimate.cost)
 }
 

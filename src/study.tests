@@ -56,6 +56,28 @@ test "no combination is missed or repeated, with any number of offers" {
     == List.filled_by(1 << count, mask => mask)
 }
 
+test "just the combinations with the offers that I have are tried, in the usual order" (
+  is_had: [Bool; 12],
+) {
+  offers = List.filled(12, Offer { name: "", monthly_price: 0, capacity: 0 })
+  study = Study { ..study_of([], [], [0; 3]), offers }
+  have = List.filled_by<OfferId>(12, id => id).filter(id => is_had[id])
+  expect study.combinations(have)
+    == study.combinations().filter(bought => have.all(id => bought.has(id)))
+}
+
+test "the offers that I have change no estimate, nor their order" (
+  advertised: List<(Owner, Small)>,
+  flows: [Flow; 12],
+  capacities: [u8; 3],
+) {
+  study = Study { ..study_of(advertised, flows, capacities), steered: [0, 2] }
+  all = study.estimates()
+  for have in study.combinations() {
+    expect study.estimates(have) == all.filter(row => have.all(id => row.bought.has(id)))
+  }
+}
+
 test "two offers of the same block save its traffic once" {
   flows = List.filled_by(4, slot => Flow { slot, block: single(0), bytes: 100 })
   estimates = study_of([(0, single(0)), (1, single(0))], flows, [255; 3]).estimates()
@@ -133,6 +155,30 @@ test "if single addresses are measured, both estimates are the real cost" (
   for (estimate, real) in with_real_costs(advertised, exact, capacities) {
     expect estimate.cost_at_best.units == real and estimate.cost.units == real
   }
+}
+
+test "the real saving over any combination is between the two that are shown" (
+  advertised: List<(Owner, Small)>,
+  flows: [Flow; 12],
+  capacities: [u8; 3],
+) {
+  costs = with_real_costs(advertised, flows, capacities)
+  for (today, paid) in costs {
+    for (estimate, real) in costs {
+      saving = estimate.saving_over(today)
+      expect saving.sure.units <= paid - real <= saving.at_most.units
+    }
+  }
+}
+
+test "a block that I may already get from an offer that I have isn't a sure saving" {
+  pair = Small { ..single(0), bits: 1 }
+  flows = List.filled_by(4, slot => Flow { slot, block: pair, bytes: 100 })
+  study = study_of([(1, single(0)), (0, single(0)), (0, single(1))], flows, [255; 3])
+  (today, both) = (study.estimate([1], [0]), study.estimate([0, 1], [0]))
+  expect today.cost == 1.1 and both.cost == 0.2
+  expect both.saving_over(today) == Saving { sure: -0.1, at_most: 0.9 }
+  expect today.saving_over(today) == Saving { sure: 0, at_most: 0 }
 }
 
 type Commit = Int where 0 <= it <= 50
