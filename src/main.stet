@@ -6,7 +6,7 @@ import ./billing { Contract, IntervalSeconds, Mbps, Percentile, TooMuchMoney, Un
 import ./coverage { Coverage }
 import ./inputs { InvalidInput }
 import ./report
-import ./study { Study }
+import ./study { Offer, Study }
 
 // Estimates the monthly cost of each combination of peering offers.
 data Options {
@@ -18,6 +18,7 @@ data Options {
   percentile: Percentile = 95,              // the percentile of the intervals that it bills
   interval_seconds: IntervalSeconds = 300,  // the length of each interval of traffic
   unsure: Size = 20,                        // how many of the unsure blocks to list
+  have: Text?,                              // the offers that are already bought, joined by +
   steer: Text?,                             // the offers whose overflow can be moved, joined by +
   ledger: Bool,                             // print the bytes on each link in each interval instead
 }
@@ -28,6 +29,7 @@ Options is cli.Cli {
   traffic as "TRAFFIC",
   price as "--price REAIS",
   commit as "--commit MBPS",
+  have as "--have NAMES",
   steer as "--steer NAMES"
 }
 
@@ -42,6 +44,12 @@ fn load<T: Owned>(file: cli.File, read: fn(Path) -> T fails InvalidInput | io.Er
   }
 }
 
+fn named_by(option: Str, names: Text?, offers: [Offer]) -> List<Size> {
+  inputs.offers_named(names, offers) catch e {
+    fail Failure { exit_code: 2, message: "{option}: {e.message}" }
+  }
+}
+
 fn run(options: Options) {
   contract = Contract {
     price: options.price,
@@ -52,9 +60,8 @@ fn run(options: Options) {
 
   is_steering = options.steer is not none
   offers = load(options.offers, path => inputs.read_offers(path, contract, is_steering))
-  steered = inputs.offers_named(options.steer, offers) catch e {
-    fail Failure { exit_code: 2, message: "--steer: {e.message}" }
-  }
+  have = named_by("--have", options.have, offers)
+  steered = named_by("--steer", options.steer, offers)
 
   routes = load(options.routes, path => inputs.read_routes(path, offers))
   traffic = load(options.traffic, path => inputs.read_traffic(path, contract))
@@ -64,9 +71,9 @@ fn run(options: Options) {
   io.with_stdout(print => {
     if options.ledger {
       if report.gap_warning(study) is some(warning) { io.print_error(warning) }
-      report.ledger(study, print)
+      report.ledger(study, have, print)
     } else {
-      print(report.summary(study, traffic.blocks.values(), options.unsure))
+      print(report.summary(study, have, traffic.blocks.values(), options.unsure))
     }
   }) catch e {
     fail match e {

@@ -8,25 +8,27 @@ import ./loads { other_parts }
 import ./routes { Combination, Link }
 import ./study { Estimate, Study }
 
-// `spellings` has the text of each measured block.
-pub fn summary(study: Study, spellings: [Text], most_unsure: Size) -> Text {
-  estimates = study.estimates()
+// `have` is the offers that are already bought, in the file's order. `spellings` has the text of
+// each measured block.
+pub fn summary(study: Study, have: Combination, spellings: [Text], most_unsure: Size) -> Text {
+  estimates = study.estimates(have)
   [
-    period(study),
-    costs(study, estimates),
+    period(study, have),
+    costs(study, have, estimates),
     busy_traffic(study, estimates),
     unsure_blocks(study, spellings, most_unsure),
   ].join("\n")
 }
 
-// Prints CSV with the exact bytes on each link, for every combination and interval.
-pub fn ledger<E>(study: Study, print: fn([u8]) fails E) {
+// Prints CSV with the exact bytes on each link, for every interval of every combination that
+// includes `have`.
+pub fn ledger<E>(study: Study, have: Combination, print: fn([u8]) fails E) {
   var writer = ledger_writer()
   writer.write_row(["offers", "interval"] + traffic_columns(study))
   print(writer.take_text())
 
   // Steering a month is too slow for one core, and the whole ledger is too large to hold.
-  combinations = study.combinations()
+  combinations = study.combinations(have)
   for batch in combinations.chunks(cores.count()) {
     for rows in cores.map(batch, bought => ledger_rows(study, bought)) { print(rows) }
   }
@@ -48,12 +50,13 @@ fn ledger_rows(study: Study, bought: Combination) -> Text {
   writer.take_text()
 }
 
-fn period(study: Study) -> Text {
+fn period(study: Study, have: Combination) -> Text {
   (count, seconds) = (study.intervals.size, study.contract.interval_seconds)
   (first, last) = (study.intervals[0].start, study.intervals[count - 1].start)
   var text = "{count.with_noun("interval", "intervals")} of {seconds} s, "
   text.add("starting from {Timestamp.of(first)} to {Timestamp.of(last)}\n")
   if gap_warning(study) is some(warning) { text.add("{warning}\n") }
+  if not have.is_empty() { text.add("Already connected to {study.name_of(have)}\n") }
   if study.is_steering() {
     text.add("Steering the overflow of {study.name_of(study.steered)}\n")
   }
@@ -71,9 +74,9 @@ pub fn gap_warning(study: Study) -> Text? {
   "Warning: {skips}, which the estimates leave out. Is --interval-seconds right?"
 }
 
-fn costs(study: Study, estimates: [Estimate]) -> Text {
-  today = estimates.first_where(estimate => estimate.bought.is_empty())
-    else panic("buying nothing is one of the combinations")
+fn costs(study: Study, have: Combination, estimates: [Estimate]) -> Text {
+  today = estimates.first_where(estimate => estimate.bought == have)
+    else panic("buying nothing more is one of the combinations")
 
   var headings: List<Text> = [
     "offers", "billed Mbps", "upstream", "fees", "total", "sure saving", "at most",
