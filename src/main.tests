@@ -271,7 +271,8 @@ test "a block that two offers cover between them is unsure, and may fit in eithe
 }
 
 test "every figure of the report agrees with the plain model" (drawn: Case) with scenarios {
-  case = each(drawn.unsteered(), drawn, drawn.crowded())
+  start = each(drawn.unconnected(), drawn)
+  case = each(start.unsteered(), start, start.crowded())
   with_tool(() => {
     for (name, text) in case.files() { write_file(name, text) }
     expect printed_by(case.arguments()) == case.summary()
@@ -313,7 +314,8 @@ test "the ledger accounts for every byte" with scenarios {
 }
 
 test "every row of any traffic file reaches the ledger" (drawn: Case) with scenarios {
-  case = each(drawn.unsteered(), drawn, drawn.crowded())
+  start = each(drawn.unconnected(), drawn)
+  case = each(start.unsteered(), start, start.crowded())
   with_tool(() => {
     for (name, text) in case.files() { write_file(name, text) }
     stderr = case.warnings().map(line => "{line}\n").join("")

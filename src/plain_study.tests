@@ -33,6 +33,7 @@ pub data Case {
   percentile: Percent,
   seconds: Seconds,
   is_named: [Bool; 3],  // by --steer
+  is_had: [Bool; 3],    // by --have
 }
 
 const owner_names: List<Text> = ["west", "east", "north", "upstream"]
@@ -43,6 +44,17 @@ fn Case.named(self) -> List<OfferId> {
   all: List<OfferId> = [0, 1, 2]
   all.filter(id => id < @names().size and @is_named[id])
 }
+
+fn Case.had(self) -> List<OfferId> {
+  all: List<OfferId> = [0, 1, 2]
+  all.filter(id => id < @names().size and @is_had[id])
+}
+
+fn Case.if_connected(self, take text: Text) -> List<Text> {
+  if @had().is_empty() { [] } else { [text] }
+}
+
+pub fn Case.unconnected(self) -> Case { Case { ..self, is_had: [false; 3] } }
 
 fn Case.if_steering<T: Copy>(self, take item: T) -> List<T> {
   if @named().is_empty() { [] } else { [item] }
@@ -110,6 +122,7 @@ pub fn Case.arguments(self) -> Text {
   "offers routes traffic --price {decimal(@price, 4)} --commit {@commit}"
     + " --percentile {@percentile} --interval-seconds {@seconds}"
     + @if_steering(" --steer {name_of(@named().reversed())}").join("")
+    + @if_connected(" --have {name_of(@had().reversed())}").join("")
 }
 
 fn decimal(units: Int, places: Int) -> Text {
@@ -125,6 +138,10 @@ fn Case.intervals(self) -> List<List<Row>> {
 fn Case.combinations(self) -> List<Combination> {
   all: List<Combination> = [[], [0], [1], [2], [0, 1], [0, 2], [1, 2], [0, 1, 2]]
   all.filter(bought => bought.all(id => id < @names().size))
+}
+
+fn Case.listed(self) -> List<Combination> {
+  @combinations().filter(bought => @had().all(id => bought.has(id)))
 }
 
 fn name_of(bought: Combination) -> Text {
@@ -190,7 +207,7 @@ fn Case.share_names(self) -> List<Text> {
 
 pub fn Case.ledger(self) -> Text {
   var ledger = "offers,interval,{@share_names().join(",")}\n"
-  for bought in @combinations() {
+  for bought in @listed() {
     for rows in @intervals() {
       start = time.Timestamp.of(@start(rows[0].slot))
       shares = @shares(rows, bought).map(bytes => "{bytes}")
@@ -254,7 +271,7 @@ fn Case.bill(self, bought: Combination) -> Bill {
 
 // The summary's lines, with one space between columns.
 pub fn Case.summary(self) -> List<Text> {
-  bills = @combinations().map(bought => @bill(bought)).sorted_by(bill => bill.total)
+  bills = @listed().map(bought => @bill(bought)).sorted_by(bill => bill.total)
   busy = @intervals().filter(rows => @total(rows) >= @bill([]).level)
   @period() + [""] + @costs(bills) + [""] + @peak(bills, busy) + [""] + @unsure_blocks(busy)
 }
@@ -265,7 +282,10 @@ fn Case.period(self) -> List<Text> {
   starts = "{time.Timestamp.of(@start(first))} to {time.Timestamp.of(@start(last))}"
   heading =
     "{slots.size.with_noun("interval", "intervals")} of {@seconds} s, starting from {starts}"
-  [heading] + @warnings() + @if_steering("Steering the overflow of {name_of(@named())}")
+  [heading]
+    + @warnings()
+    + @if_connected("Already connected to {name_of(@had())}")
+    + @if_steering("Steering the overflow of {name_of(@named())}")
 }
 
 // The lines that follow the summary's heading, and that the ledger prints on standard error.
@@ -284,10 +304,15 @@ fn Case.costs(self, bills: [Bill]) -> List<Text> {
     "offers billed Mbps upstream fees total sure saving at most{from_steering} overfull",
   ]
 
-  today = @bill([]).total
+  today = @bill(@had())
   var is_any_overfull = false
   for bill in bills {
-    (saving, at_most) = (today - bill.total, today - bill.total_at_best)
+    (saving, at_most) = if bill.bought == @had() {
+      (0, 0)
+    } else {
+      (today.total_at_best - bill.total, today.total - bill.total_at_best)
+    }
+
     relied_on = @unsteered().bill(bill.bought).total - bill.total
     amounts =
       [@charge(bill.level), bill.fees, bill.total, saving, at_most] + @if_steering(relied_on)
