@@ -29,6 +29,12 @@ cheapest=$(sed -n 5p report | tr -s ' ')
 all=p1+p2+p3+p4+p5+p6+p7+p8+p9+p10+p11+p12
 [ "$cheapest" = "$all 24.0 240.00 120.00 360.00 240.00 240.00 $((31 * 288))" ]
 
+# If I have one offer, half of the combinations are listed, and each saves R$ 20 less.
+"$PROGRAM" offers routes traffic --price 10 --have p12 > report
+cheapest=$(sed -n 6p report | tr -s ' ')
+[ "$cheapest" = "$all 24.0 240.00 120.00 360.00 220.00 220.00 $((31 * 288))" ]
+[ "$(grep -c '^p[0-9]' report)" = $((2 * 2048)) ]
+
 # With three of the offers, each row of the ledger adds up to the 60 Mbps that were measured.
 head -n 4 offers > three_offers
 grep -E '^(link|p[123]),' routes > three_routes
