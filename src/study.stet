@@ -6,7 +6,9 @@ import ./billing { Contract, Money, Reais }
 import ./coverage { Coverage, Destination }
 import ./loads { ByteCount, Interval, Loads, bytes_in, other_parts, possible_bytes, sure_bytes }
 import ./pools { Pools }
-import ./real_traffic { always_fits, cost_is_bounded, costs_between, traffic_fits }
+import ./real_traffic {
+  RealMonth, always_fits, cost_is_bounded, costs_between, could_bill_at, traffic_fits,
+}
 import ./routes { Combination, Link, OfferId, link_for }
 import ./steering { Parcel, Pool }
 import ./steering_rules {
@@ -27,11 +29,40 @@ pub data Study {
 
 pub fn Study.is_steering(self) -> Bool { not @steered.is_empty() }
 
-// Those that include all the offers in `have`. Those with fewer offers come first.
+// Whether it has only the first `count` offers, in the file's order, and all of those that I have.
+pub spec fn is_choice(bought: [OfferId], count: Int, have: [OfferId]) -> Bool {
+  opaque
+
+  (every at, id in bought {
+    every earlier in 0..at { bought[earlier] < id }
+  })
+    and (every id in bought { id < count })
+    and every id in have { id >= count or bought.has(id) }
+}
+
+// Those with fewer offers come first.
 pub fn Study.combinations(self, have: Combination = []) -> List<Combination> {
+  // **Each combination that includes all the offers that I have is listed once, and no other is.**
+  claim every bought: Combination {
+    result.count(listed => listed == bought) == Int(is_choice(bought, @offers.size, have))
+  }
+
   var all: List<Combination> = [[]]
   for id in 0..@offers.size {
+    invariant every bought: Combination {
+      all.count(listed => listed == bought) == Int(is_choice(bought, id, have))
+    }
+
     extended = all.map(bought => bought + [id])
+    prove every bought: Combination {
+      extended.count(listed => listed == bought)
+          + Int(not have.has(id) and is_choice(bought, id, have))
+        == Int(is_choice(bought, id + 1, have))
+    } by {
+      choices_grow(bought, id, have)
+      count_extended(all, bought, id)
+    }
+
     all = if have.has(id) { extended } else { all + extended }
   }
 
@@ -471,8 +502,27 @@ pub fn Study.estimates(self, have: Combination = []) -> List<Estimate> {
     }
   }
 
+  // **Each combination that includes all the offers that I have gets one row, and no other does.**
+  claim if succeeds {
+    every bought: Combination {
+      result.count(estimate => estimate.bought == bought)
+        == Int(is_choice(bought, @offers.size, have))
+    }
+  }
+
+  // **The offers that I have change none of a row's figures.**
+  claim if succeeds {
+    every estimate in result { estimate == @estimate(estimate.bought, @busy_intervals()) }
+  }
+
   busy = @busy_intervals()
   estimates = cores.map(@combinations(have), bought => @estimate(bought, busy))
+  prove estimates.map(estimate => estimate.bought) == @combinations(have)
+  prove every bought: Combination {
+    estimates.count(estimate => estimate.bought == bought)
+      == @combinations(have).count(listed => listed == bought)
+  }
+
   estimates.sorted_by(estimate => estimate.cost)
 }
 
@@ -513,6 +563,59 @@ pub proof fn steering_never_hurts(
   prove every level: Int {
     if study.contract.bills_at(level, levels) { level == plain.billed_level }
   }
+}
+
+// **Wherever the traffic really is, I'd save no less than the sure saving,** and no more than the
+// most.
+pub proof fn saving_is_bounded(
+  study: Study,
+  today: Estimate,
+  estimate: Estimate,
+  month: RealMonth,
+  level_today: Int,
+  level: Int,
+) {
+  spec (planned_today, planned) = (study.reroute(today.bought), study.reroute(estimate.bought))
+
+  require costs_between(
+    today.cost_at_best.units, today.cost.units, study, today.bought, planned_today,
+  )
+  require costs_between(
+    estimate.cost_at_best.units, estimate.cost.units, study, estimate.bought, planned,
+  )
+  require could_bill_at(level_today, month, study, today.bought, planned_today)
+  require could_bill_at(level, month, study, estimate.bought, planned)
+
+  spec paid_today = study.fee_centavos(today.bought) + study.contract.centavos_for(level_today)
+  spec paid = study.fee_centavos(estimate.bought) + study.contract.centavos_for(level)
+  spec shown = estimate.saving_over(today)
+  claim shown.sure.units <= paid_today - paid <= shown.at_most.units
+}
+
+// **With no offers, both savings are measured from the total,** since nothing is unsure.
+pub proof fn savings_start_from_total(
+  study: Study,
+  busy: [Size],
+  today: Estimate,
+  month: [Loads],
+  estimate: Estimate,
+) {
+  require today.bought.is_empty(), study.arrives_at(today, month, busy)
+  require not estimate.bought.is_empty() or estimate == today
+  claim estimate.saving_over(today).sure == today.cost - estimate.cost
+  claim estimate.saving_over(today).at_most == today.cost - estimate.cost_at_best
+
+  prove every at, loads in month { loads.movable == 0 } by {
+    nothing_is_movable_without_offers(study, loads, at, today.bought)
+  }
+
+  levels = month.map(loads => loads.left_over())
+  prove month.map(loads => loads.left_over() - loads.movable) == levels
+  prove every level: Int {
+    if study.contract.bills_at(level, levels) { level == today.billed_level }
+  }
+
+  prove today.cost_at_best == today.cost
 }
 
 // A measured block that some combination splits. `links` has every link that may get a part.

@@ -1,5 +1,43 @@
 part of study
 
+// A choice among one more offer either ends with it, or leaves it out.
+proof fn choices_grow(bought: [OfferId], id: OfferId, have: [OfferId]) {
+  claim Int(is_choice(bought, id + 1, have))
+    == Int(bought.last() == id and is_choice(bought[..bought.size - 1], id, have))
+      + Int(not have.has(id) and is_choice(bought, id, have))
+}
+
+proof fn count_extended(all: [Combination], bought: Combination, id: OfferId) {
+  claim all.map(shorter => shorter + [id]).count(listed => listed == bought)
+    == if bought.last() == id {
+      all.count(listed => listed == bought[..bought.size - 1])
+    } else {
+      0
+    }
+}
+
+proof fn nothing_is_movable_without_offers(
+  study: Study,
+  loads: Loads,
+  at: Int,
+  bought: Combination,
+) {
+  require bought.is_empty(), study.is_shared_out(loads, at, bought)
+  claim loads.movable == 0
+
+  prove every id, offer in study.offers {
+    min(study.bytes_shared_by(:offer(id), at, bought), offer.capacity - loads.carried[id]) == 0
+  } by {
+    unbought_offers_get_nothing(study, at, bought)
+    won_is_covered(study, at, id, bought)
+    received_is_covered(study, loads.moves, at, id, bought)
+    prove study.bytes_shared_by(:offer(id), at, bought) == 0
+    prove loads.carried[id] == 0
+  }
+
+  prove loads.unsure >= 0
+}
+
 // Adding up by the blocks' destinations is the same as adding up by where their addresses go.
 proof fn sums_follow_routes(
   study: Study,
