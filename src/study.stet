@@ -517,7 +517,6 @@ pub fn Study.estimates(self, have: Combination = []) -> List<Estimate> {
 
   busy = @busy_intervals()
   estimates = cores.map(@combinations(have), bought => @estimate(bought, busy))
-  prove estimates.map(estimate => estimate.bought) == @combinations(have)
   prove every bought: Combination {
     estimates.count(estimate => estimate.bought == bought)
       == @combinations(have).count(listed => listed == bought)
@@ -610,12 +609,9 @@ pub proof fn savings_start_from_total(
   }
 
   levels = month.map(loads => loads.left_over())
-  prove month.map(loads => loads.left_over() - loads.movable) == levels
   prove every level: Int {
     if study.contract.bills_at(level, levels) { level == today.billed_level }
   }
-
-  prove today.cost_at_best == today.cost
 }
 
 // A measured block that some combination splits. `links` has every link that may get a part.

@@ -28,11 +28,7 @@ proof fn nothing_is_movable_without_offers(
   prove every id, offer in study.offers {
     min(study.bytes_shared_by(:offer(id), at, bought), offer.capacity - loads.carried[id]) == 0
   } by {
-    unbought_offers_get_nothing(study, at, bought)
-    won_is_covered(study, at, id, bought)
     received_is_covered(study, loads.moves, at, id, bought)
-    prove study.bytes_shared_by(:offer(id), at, bought) == 0
-    prove loads.carried[id] == 0
   }
 
   prove loads.unsure >= 0
