@@ -59,12 +59,26 @@ block            may go to           peak Mbps
 | `--percentile N` | The percentile of the intervals that it bills | 95 |
 | `--interval-seconds N` | The length of each interval | 300 |
 | `--unsure N` | How many unsure blocks to list | 20 |
+| `--have NAMES` | The offers that you've already bought, joined by `+`, as in `exchange+video` | |
 | `--steer NAMES` | The offers whose overflow can be moved to other offers, joined by `+`, as in `video+search` | |
 | `--ledger` | Print CSV instead, with the exact bytes on each link for every combination and interval. A warning of skipped intervals then goes to standard error | |
 
 It exits with 1 for wrong data, 2 for a wrong option or a file that can't be read, and 3 if output was lost. A closed pipe ends it with 141.
 
 A month of five-minute totals for 2,000 blocks, against a million routes, took 1.1 GB on four cores, and 11 seconds with 5 offers or 97 with 12.
+
+## Starting from what you have
+With `--have`, the two tables and the ledger list only the combinations that include those offers, and the savings are measured against what you pay today, with just those offers and after any steering. Every other figure is as it is without `--have`. With `--have exchange`, the sample's costs are:
+
+```
+offers                billed Mbps  upstream     fees    total  sure saving  at most  overfull
+exchange+video             2208.0   3312.00  2100.00  5412.00      1428.00  1788.00         0
+exchange+video+cloud       2208.0   3312.00  2850.00  6162.00       678.00  2046.00         0
+exchange                   3760.0   5640.00  1200.00  6840.00         0.00     0.00        13
+exchange+cloud             3760.0   5640.00  1950.00  7590.00      -750.00   258.00        13
+```
+
+If the offers that you have split a block, they may carry it already, and you may pay less than today's total. The sure saving is then measured from the least that you may pay, so **it can be less than the difference between the two totals,** even for an offer that has nothing to do with that block. Measuring the block in smaller parts settles it.
 
 ## Steering
 With `--steer`, a named offer's overflow moves into the spare room of its blocks' **fallbacks**, which are the other bought offers that would win every address of the block if bought alone. As much moves as can, and the offers that are listed first receive first. Unsure traffic never moves, and no room is kept for it.
@@ -85,6 +99,8 @@ For any routes, traffic, contract and combination, once they've been read, and u
 - **No other moves within those rules would move more,** or give more to the first offer, to the first two between them, and so on. The steered bytes are just those that moved.
 - **Steering never raises a total or an overfull count,** and "from steering" is exactly the difference between the two totals.
 - **You'd pay no more than the total,** however each row's bytes are spread over the addresses of its block, and no less than the cost behind "at most". What you'd really pay is defined in src/real_traffic.stet. It supposes that traffic follows the routes, that steering makes just the moves that were worked out, and that the rest of a full link's overflow goes to the upstream.
+- **You'd save no less than the sure saving, and no more than "at most",** over what you really pay today, on the same suppositions. If you have no offers, both are measured from the total of `none`.
+- **Each combination that includes all the offers that you have is listed once, and no other is.** Those offers change none of a row's figures but its two savings.
 - **The total is exactly the fees plus the charge for what no offer surely carries.** The cost behind "at most" is the same, once each offer has filled its spare room with unsure traffic that it may get.
 - **If overfull is 0, no offer gets more than its capacity in any interval,** however each row's bytes are spread over the addresses of its block. The count is of just the intervals in which some bought offer's sure traffic after steering, plus all of the split blocks that it has a part of, is more than its capacity.
 - **The unsure blocks are just those that some combination splits,** each with the links that get a part.
@@ -97,15 +113,15 @@ The proofs are about the runs that give an answer. That a valid input gets one i
 That a block from the Go code is no longer than its family's addresses, and has no bits set past its length. The program panics otherwise. The proofs take the Go code's word for a block's family, address and length.
 
 ## What's only tested
-- **From the files to the output.** Generated files and options go through the whole command, and every line of the ledger and the summary is compared with a slow model's (src/plain_study.tests). These have up to 3 offers, 6 intervals and 16 rows of both families, with and without `--steer`. With the examples, that's all that checks reading the files and options, turning capacities into bytes, bytes into rates and costs into savings, the unsure blocks' rates and order, the order of equal costs, showing the commit as the billed rate, the warning of skipped intervals, the line that explains overfull, and printing.
+- **From the files to the output.** Generated files and options go through the whole command, and every line of the ledger and the summary is compared with a slow model's (src/plain_study.tests). These have up to 3 offers, 6 intervals and 16 rows of both families, with and without `--steer` and `--have`. With the examples, that's all that checks reading the files and options, turning capacities into bytes and bytes into rates, finding today's row, the exact savings with `--have`, the unsure blocks' rates and order, the order of equal costs, showing the commit as the billed rate, the warning of skipped intervals, the line that explains overfull, and printing.
 - **The Go code,** on generated blocks of every length in both families, its refusal of mixed forms, and the block that it advises instead.
 - That both estimates are the real cost if single addresses are measured. Otherwise they're only bounds, which the real cost can't always reach.
-- That every combination is listed once, for each number of offers up to 12.
+- That `--have` keeps the rows in the same order.
 - That wrong rows and options are refused, by examples and damaged files.
 - That columns are found in any order and spacing.
 - That deeply nested or repeated routes don't multiply the memory that's needed.
 - That the ledger's warning comes before its CSV.
 - That the search for what to steer ends, and quickly. Its answers are also compared with a library's maximum flow, with up to 12 offers.
-- A whole month with 12 offers, through the built program, with and without `--steer`.
+- A whole month with 12 offers, through the built program, with `--steer`, with `--have` and with neither.
 
 NOTES.md has the assumptions behind the estimates.
