@@ -90,24 +90,32 @@ The figures are then all after steering, so an offer's column includes what it r
 A month of 2,000 blocks with 12 offers, all named and each advertising a random half of them, took 3 minutes and 500 MB on four cores, against 1 minute without `--steer`. Its 6 GB ledger took 3.5 minutes.
 
 ## What's proved
-For any routes, traffic, contract and combination, once they've been read, and up to the figures that are handed to the report:
-- **Nothing is lost or counted twice.** In every interval, the offers' bytes and the upstream, overflow and unsure bytes add up exactly to what was measured.
-- **The most specific block wins,** among the routes of the address's own family that the upstream or a bought offer advertises. A tie goes to the offer that's listed first, and the upstream comes last. A block's length gives its exact size, and of two blocks that share an address, the longer is inside the shorter.
-- **A measured block is sure exactly when one link wins all of its addresses.** Otherwise it's unsure.
-- **An offer carries its sure traffic, up to its capacity, and nothing else but what's steered to it.** It carries nothing from a block that it only partly covers, and nothing at all unless it's bought.
-- **Steering moves only a named offer's overflow, and only into the spare room of a fallback,** which is bought and advertises the whole block. Sure blocks with the same offer and the same fallbacks are taken together, and shed no more than their bytes between them. If no offer is named, nothing moves.
-- **No other moves within those rules would move more,** or give more to the first offer, to the first two between them, and so on. The steered bytes are just those that moved.
-- **Steering never raises a total or an overfull count,** and "from steering" is exactly the difference between the two totals.
-- **You'd pay no more than the total,** however each row's bytes are spread over the addresses of its block, and no less than the cost behind "at most". What you'd really pay is defined in src/real_traffic.stet. It supposes that traffic follows the routes, that steering makes just the moves that were worked out, and that the rest of a full link's overflow goes to the upstream.
-- **You'd save no less than the sure saving, and no more than "at most",** over what you really pay today, on the same suppositions. If you have no offers, both are measured from the total of `none`.
-- **Each combination that includes all the offers that you have is listed once, and no other is.** Those offers change none of a row's figures but its two savings.
-- **The total is exactly the fees plus the charge for what no offer surely carries.** The cost behind "at most" is the same, once each offer has filled its spare room with unsure traffic that it may get.
-- **If overfull is 0, no offer gets more than its capacity in any interval,** however each row's bytes are spread over the addresses of its block. The count is of just the intervals in which some bought offer's sure traffic after steering, plus all of the split blocks that it has a part of, is more than its capacity.
-- **The unsure blocks are just those that some combination splits,** each with the links that get a part.
-- The percentile of a series is the lowest level that that share of its intervals stays within. The charge for a level is the price of its rate, or of the commit if that's more, rounded half up to the centavo. The fees are the bought offers' prices, and the cheapest combination comes first.
-- The busy intervals are just those at or above the level that's billed with no offers. The peak bytes add up to their traffic, and an offer's are what it carries in them. The same goes for the upstream, overflow, unsure and steered bytes.
+These hold for any routes, traffic, contract and combination, from when the files have been read until the figures are handed to the report. They're about the runs that give an answer. That a valid input gets one is only tested.
 
-The proofs are about the runs that give an answer. That a valid input gets one is only tested.
+Where the traffic goes:
+- **Nothing is lost or counted twice.** In every interval, the offers' bytes and the upstream, overflow and unsure bytes add up exactly to the traffic rows. Every row counts, so if you list both a block and its parts, their traffic is in there twice.
+- **The most specific block wins,** among the routes of the address's own family that the upstream or a bought offer advertises. A tie goes to the offer that's listed first, and the upstream comes last.
+- **A measured block is sure exactly when one link wins all of its addresses.** The unsure blocks are just those that some combination splits, each with the links that get a part.
+- **An offer carries its sure traffic, up to its capacity, and nothing else but what's steered to it.** It carries nothing from a block that it only partly covers, and nothing at all unless it's bought.
+- **The peak traffic is that of the busiest intervals,** which are those at or above the level that's billed with no offers. Each column has just its own bytes from them.
+
+The cost table:
+- **Each combination that includes all the offers that you have is listed once, and no other is.** The lowest total comes first. Those offers change none of a row's figures but its two savings.
+- **The total is exactly the bought offers' prices plus the upstream's charge** for what no offer surely carries. The **best case,** which "at most" comes from, is the same once each offer has filled its spare room with unsure traffic that it may get.
+- **The charge is for the lowest rate that the percentile's share of the intervals stays within,** or for the commit if that's more. It's rounded half up to the centavo.
+- **Overfull counts just the intervals in which a bought offer may get more than its capacity,** from its sure traffic after steering plus all of the unsure blocks that it has a part of.
+
+Steering:
+- **Only a named offer's overflow moves, and only into the spare room of a fallback,** which is bought and advertises the whole block. Blocks with the same offer and the same fallbacks shed no more than their bytes between them.
+- **As much moves as those rules allow,** and the offers that are listed first receive as much as they can. The steered bytes are just those that moved.
+- **Steering never raises a total or an overfull count,** and "from steering" is exactly the difference between the two totals. It isn't a sure saving, since unsure traffic may already fill the room that it counts on.
+
+What would really happen, however each row's bytes are spread over the addresses of its block:
+- **You'd pay no more than the total,** and no less than the best case.
+- **You'd save no less than the sure saving, and no more than "at most",** over what you really pay today. If you have no offers, both are measured from the total of `none`.
+- **If overfull is 0, no offer gets more than its capacity in any interval.** That's over the interval as a whole, so a shorter burst may still fill it.
+
+Those three suppose that traffic follows the routes, and that steering makes just the moves that were worked out, which are the best possible. The two about money also suppose that the file's intervals stand for the whole month, and that the rest of a full link's overflow reaches the upstream. src/real_traffic.stet defines what would really happen.
 
 ## What's checked on every run
 That a block from the Go code is no longer than its family's addresses, and has no bits set past its length. The program panics otherwise. The proofs take the Go code's word for a block's family, address and length.
