@@ -1103,3 +1103,42 @@ test "traffic that the exchange may already carry isn't a sure saving" with scen
     expect lines[6] == "ix 100.0 200.00 50.00 250.00 0.00 0.00 0"
   })
 }
+
+test "offers that have no routes get a warning" with scenarios {
+  terms = """
+    name,monthly_price,capacity_mbps
+    ix,50,1000
+    video,50,1000
+    cloud,50,1000
+    """
+
+  stdout = """
+    1 interval of 300 s, starting from 2026-11-01T03:00:00Z to 2026-11-01T03:00:00Z
+    Warning: no routes are listed for ix, cloud. Is the routes' file complete?
+    Already connected to ix
+
+    Monthly cost in R$, cheapest first, with the upstream billed at percentile 95
+    offers          billed Mbps  upstream    fees    total  sure saving  at most  overfull
+    ix+video                0.0      0.00  100.00   100.00      1550.00  1550.00         0
+    ix+video+cloud          0.0      0.00  150.00   150.00      1500.00  1500.00         0
+    ix                    800.0   1600.00   50.00  1650.00         0.00     0.00         0
+    ix+cloud              800.0   1600.00  100.00  1700.00       -50.00   -50.00         0
+
+    Peak traffic in Mbps, averaged over the 1 busiest interval
+    offers           ix  video  cloud  upstream  overflow  unsure  total
+    ix+video        0.0  800.0    0.0       0.0       0.0     0.0  800.0
+    ix+video+cloud  0.0  800.0    0.0       0.0       0.0     0.0  800.0
+    ix              0.0    0.0    0.0     800.0       0.0     0.0  800.0
+    ix+cloud        0.0    0.0    0.0     800.0       0.0     0.0  800.0
+
+    Every measured block can be assigned confidently.
+
+    """
+
+  with_tool(() => {
+    write_file("offers", terms)
+    write_file("routes", "link,block\nvideo,10.0.0.0/8\n")
+    write_file("traffic", "interval,block,bytes\n2026-11-01T03:00:00Z,10.0.0.0/8,30000000000\n")
+    expect run_command("{usual} --have ix") == CommandResult { stdout }
+  })
+}
