@@ -289,12 +289,21 @@ fn Case.period(self) -> List<Text> {
 }
 
 // The lines that follow the summary's heading, and that the ledger prints on standard error.
-pub fn Case.warnings(self) -> List<Text> {
+pub fn Case.warnings(self) -> List<Text> { @gap_warning() + @routes_warning() }
+
+fn Case.gap_warning(self) -> List<Text> {
   slots = @intervals().map(rows => Int(rows[0].slot))
   skipped = slots[slots.size - 1] - slots[0] + 1 - slots.size
   if skipped == 0 { return [] }
   warning = "Warning: the file skips {skipped.with_noun("interval", "intervals")}"
   ["{warning}, which the estimates leave out. Is --interval-seconds right?"]
+}
+
+fn Case.routes_warning(self) -> List<Text> {
+  listed = @advertised().map(((owner, _)) => owner_names[owner])
+  missing = @names().filter(name => not listed.has(name))
+  if missing.is_empty() { return [] }
+  ["Warning: no routes are listed for {missing.join(", ")}. Is the routes' file complete?"]
 }
 
 fn Case.costs(self, bills: [Bill]) -> List<Text> {
