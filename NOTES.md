@@ -16,6 +16,7 @@
 10. With steering, rules 1, 6 and 7 hold of the traffic once it has moved.
 11. Each combination that includes all the offers that I have is listed once, and no other is.
 12. Apart from its two savings, a row's figures are the same with `--have` as without it.
+13. Each warning or explaining line appears exactly when its rule says so, and changes no figure, order, refusal or exit code.
 
 ## Other rules
 - The upstream bills a percentile of the intervals, the 95th by default.
@@ -33,7 +34,9 @@
 - Cells are separated by commas, and prices have a decimal point. An offer's price has at most two decimals, so that 1.500 isn't taken for R$ 1.50. Capacities are whole Mbps.
 - An offer's name is unique, has no + or control character, and isn't none, offers, interval, upstream, overflow, unsure or total. With `--steer` it isn't steered either, which is wrong data (exit 1) like the others.
 - Traffic rows may be in any order and time zone. Intervals that overlap are refused.
-- The intervals in the file stand for one month, however many there are. One with no rows is left out, not taken as zero, and the summary warns of it. `--ledger` prints the same line once, on standard error, before the CSV, and still exits with 0.
+- The intervals in the file stand for one month, however many there are. One with no rows is left out, not taken as zero, and the summary warns of it.
+- An offer with no routes at all gets a warning, whether or not I have it. One route is enough, even for a block that isn't measured. One line names them all, in the file's order.
+- Each warning is printed once. `--ledger` prints the same lines in the same order, on standard error, before the CSV, and still exits with 0.
 - The percentile is by nearest rank, and is taken afresh for each combination. The charge is rounded once, half up, to the centavo.
 - Peak traffic is the average over the intervals at or above the level that's billed with no offers. Each rate is rounded by itself, so a row may seem a little off. The ledger is exact.
 - Combinations that cost the same are listed with the fewest offers first.

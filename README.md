@@ -61,11 +61,16 @@ block            may go to           peak Mbps
 | `--unsure N` | How many unsure blocks to list | 20 |
 | `--have NAMES` | The offers that you've already bought, joined by `+`, as in `exchange+video` | |
 | `--steer NAMES` | The offers whose overflow can be moved to other offers, joined by `+`, as in `video+search` | |
-| `--ledger` | Print CSV instead, with the exact bytes on each link for every combination and interval. A warning of skipped intervals then goes to standard error | |
+| `--ledger` | Print CSV instead, with the exact bytes on each link for every combination and interval. Any warnings then go to standard error, before the CSV | |
 
 It exits with 1 for wrong data, 2 for a wrong option or a file that can't be read, and 3 if output was lost. A closed pipe ends it with 141.
 
 A month of five-minute totals for 2,000 blocks, against a million routes, took 1.1 GB on four cores, and 11 seconds with 5 offers or 97 with 12.
+
+## When the report could mislead
+The summary opens with these warnings, in this order. They change no figure, and the exit code stays 0.
+- **The file skips intervals,** which the estimates leave out.
+- **No routes are listed for an offer.** It then seems to carry nothing, so another offer may seem to save what it already carries. **Other missing routes go unnoticed, including the upstream's,** and can make a saving look sure in the same way.
 
 ## Starting from what you have
 With `--have`, the two tables and the ledger list only the combinations that include those offers, and the savings are measured against what you pay today, with just those offers and after any steering. Every other figure is as it is without `--have`. With `--have exchange`, the sample's costs are:

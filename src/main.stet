@@ -70,7 +70,7 @@ fn run(options: Options) {
 
   io.with_stdout(print => {
     if options.ledger {
-      if report.gap_warning(study) is some(warning) { io.print_error(warning) }
+      for warning in report.warnings(study) { io.print_error(warning) }
       report.ledger(study, have, print)
     } else {
       print(report.summary(study, have, traffic.blocks.values(), options.unsure))

@@ -5,7 +5,8 @@ import time { Timestamp }
 import unicode { Align }
 import ./billing { Contract }
 import ./loads { other_parts }
-import ./routes { Combination, Link }
+import ./pitfalls
+import ./routes { Combination, Link, OfferId }
 import ./study { Estimate, Study }
 
 // `have` is the offers that are already bought, in the file's order. `spellings` has the text of
@@ -55,7 +56,7 @@ fn period(study: Study, have: Combination) -> Text {
   (first, last) = (study.intervals[0].start, study.intervals[count - 1].start)
   var text = "{count.with_noun("interval", "intervals")} of {seconds} s, "
   text.add("starting from {Timestamp.of(first)} to {Timestamp.of(last)}\n")
-  if gap_warning(study) is some(warning) { text.add("{warning}\n") }
+  for warning in warnings(study) { text.add("{warning}\n") }
   if not have.is_empty() { text.add("Already connected to {study.name_of(have)}\n") }
   if study.is_steering() {
     text.add("Steering the overflow of {study.name_of(study.steered)}\n")
@@ -64,14 +65,29 @@ fn period(study: Study, have: Combination) -> Text {
   text
 }
 
+// A line for each sign that the files may be wrong.
+pub fn warnings(study: Study) -> List<Text> {
+  [gap_warning(study), routes_warning(study)].filter_map(warning => warning)
+}
+
 // One line, if any intervals are missing between the first and the last.
-pub fn gap_warning(study: Study) -> Text? {
+fn gap_warning(study: Study) -> Text? {
   count = study.intervals.size
   span = study.intervals[count - 1].start - study.intervals[0].start
   missing = span.seconds() / study.contract.interval_seconds + 1 - count
   if missing <= 0 { return none }
   skips = "the file skips {missing.with_noun("interval", "intervals")}"
   "Warning: {skips}, which the estimates leave out. Is --interval-seconds right?"
+}
+
+fn routes_warning(study: Study) -> Text? {
+  missing = pitfalls.offers_without_routes(study.coverage.routes, study.offers.size)
+  if missing.is_empty() { return none }
+  "Warning: no routes are listed for {offer_names(missing, study)}. Is the routes' file complete?"
+}
+
+fn offer_names(ids: [OfferId], study: Study) -> Text {
+  ids.map(id => study.offers[id].name).join(", ")
 }
 
 fn costs(study: Study, have: Combination, estimates: [Estimate]) -> Text {
