@@ -1142,3 +1142,88 @@ test "offers that have no routes get a warning" with scenarios {
     expect run_command("{usual} --have ix") == CommandResult { stdout }
   })
 }
+
+test "an unsure block that peaks outside the busiest intervals comes first" with scenarios {
+  rows = """
+    interval,block,bytes
+    2026-11-01T03:00:00Z,10.0.0.0/8,33750000000
+    2026-11-01T03:00:00Z,30.0.0.0/8,37500000
+    2026-11-01T03:05:00Z,20.0.0.0/8,30000000000
+    """
+
+  stdout = """
+    2 intervals of 300 s, starting from 2026-11-01T03:00:00Z to 2026-11-01T03:05:00Z
+    Already connected to ix
+
+    Monthly cost in R$, cheapest first, with the upstream billed at percentile 95
+    offers    billed Mbps  upstream    fees    total  sure saving  at most  overfull
+    ix              800.0   1600.00   50.00  1650.00         0.00     0.00         0
+    ix+video        800.0   1600.00  100.00  1700.00       -50.00  1550.00         0
+
+    Peak traffic in Mbps, averaged over the 1 busiest interval
+    offers       ix  video  upstream  overflow  unsure  total
+    ix        900.0    0.0       1.0       0.0     0.0  901.0
+    ix+video  900.0    0.0       0.0       0.0     1.0  901.0
+
+    Unsure blocks, which at least one combination splits between links
+    block       may go to        peak Mbps  own peak Mbps
+    20.0.0.0/8  video, upstream        0.0          800.0
+    30.0.0.0/8  video, upstream        1.0            1.0
+
+    """
+
+  with_tool(() => {
+    write_file("offers", "name,monthly_price,capacity_mbps\nix,50,1000\nvideo,50,1000\n")
+    write_file("routes", "link,block\nix,10.0.0.0/8\nvideo,20.0.0.0/9\nvideo,30.0.0.0/9\n")
+    write_file("traffic", rows)
+    expect run_command("{usual} --have ix") == CommandResult { stdout }
+  })
+}
+
+test "unsure blocks are ordered by the greater of their two rates" with scenarios {
+  var rows = """
+    interval,block,bytes
+    2026-11-01T03:00:00Z,20.0.0.0/8,18750000000
+    2026-11-01T03:00:00Z,::/0,375000000
+    2026-11-01T03:05:00Z,10.0.0.0/8,33750000000
+    2026-11-01T03:05:00Z,30.0.0.0/8,4500000000
+    2026-11-01T03:10:00Z,10.0.0.0/9,16875000000
+    2026-11-01T03:10:00Z,10.128.0.0/9,16875000000
+
+    """
+
+  // Two blocks have 40 and 80 Mbps in each of the other 17 intervals.
+  for at in 3..20 {
+    start = "2026-11-01T0{3 + at / 12}:{(at % 12 * 5).zero_pad(2)}:00Z"
+    rows.add("{start},50.0.0.0/8,1500000000\n{start},40.0.0.0/8,3000000000\n")
+  }
+
+  stdout = """
+    20 intervals of 300 s, starting from 2026-11-01T03:00:00Z to 2026-11-01T04:35:00Z
+
+    Monthly cost in R$, cheapest first, with the upstream billed at percentile 95
+    offers  billed Mbps  upstream   fees    total  sure saving  at most  overfull
+    none          900.0   1800.00   0.00  1800.00         0.00     0.00         0
+    ix            900.0   1800.00  50.00  1850.00       -50.00   -50.00         0
+
+    Peak traffic in Mbps, averaged over the 2 busiest intervals
+    offers   ix  upstream  overflow  unsure  total
+    none    0.0     960.0       0.0     0.0  960.0
+    ix      0.0     900.0       0.0    60.0  960.0
+
+    Unsure blocks, which at least one combination splits between links
+    block       may go to     peak Mbps  own peak Mbps
+    40.0.0.0/8  ix, upstream        0.0           80.0
+    30.0.0.0/8  ix, upstream       60.0            0.0
+    50.0.0.0/8  ix, upstream        0.0           40.0
+    and 1 more, which --unsure 4 lists too
+
+    """
+
+  with_tool(() => {
+    write_file("offers", "name,monthly_price,capacity_mbps\nix,50,1000\n")
+    write_file("routes", "link,block\nix,20.0.0.0/9\nix,30.0.0.0/9\nix,40.0.0.0/9\nix,50.0.0.0/9\n")
+    write_file("traffic", rows)
+    expect run_command("{usual} --unsure 3") == CommandResult { stdout }
+  })
+}
