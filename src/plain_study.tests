@@ -371,14 +371,21 @@ fn Case.unsure_blocks(self, busy: [List<Row>]) -> List<Text> {
     owners: List<Owner> = [0, 1, 2, 3]
     names = owners.filter(owner => links.has(link_of(owner))).map(owner => owner_names[owner])
     bytes = busy.sum(interval => @total(interval.filter(row => row.block.written() == block)))
-    listed.push((bytes, "{@spelling(rows[0])} {names.join(", ")} {@mbps(bytes, busy.size)}"))
+    own = @level(List.filled_by(@intervals().size, at => {
+      @total(rows.filter(row => row.slot == @intervals()[at][0].slot))
+    }))
+
+    // A sixtieth of a byte is exact, for an average over up to 6 intervals.
+    greater = max(bytes * 60 / busy.size, own * 60)
+    rates = "{@mbps(bytes, busy.size)} {@mbps(own, 1)}"
+    listed.push((greater, "{@spelling(rows[0])} {names.join(", ")} {rates}"))
   }
 
   if listed.is_empty() { return ["Every measured block can be assigned confidently."] }
   headings: List<Text> = [
     "Unsure blocks, which at least one combination splits between links",
-    "block may go to peak Mbps",
+    "block may go to peak Mbps own peak Mbps",
   ]
 
-  headings + listed.sorted_by(((bytes, _)) => -bytes).map(((_, line)) => line)
+  headings + listed.sorted_by(((greater, _)) => -greater).map(((_, line)) => line)
 }
