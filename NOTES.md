@@ -39,6 +39,8 @@
 - Each warning is printed once. `--ledger` prints the same lines in the same order, on standard error, before the CSV, and still exits with 0.
 - The percentile is by nearest rank, and is taken afresh for each combination. The charge is rounded once, half up, to the centavo.
 - Peak traffic is the average over the intervals at or above the level that's billed with no offers. Each rate is rounded by itself, so a row may seem a little off. The ledger is exact.
+- An unsure block's own peak is by the same percentile, over all the file's intervals. Its rows in an interval add up, those of blocks inside it don't count, and an interval without any counts as 0. The commit has no part in it.
+- Unsure blocks are ordered by the greater of their two rates, before rounding, highest first. A tie goes to the block that the file mentions first, and `--unsure N` keeps the first N.
 - Combinations that cost the same are listed with the fewest offers first.
 
 ### With `--steer NAMES`

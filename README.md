@@ -35,13 +35,14 @@ none                       0.0     0.0    0.0    5880.0       0.0     0.0  5880.
 cloud                      0.0     0.0    0.0    5194.0       0.0   686.0  5880.0
 
 Unsure blocks, which at least one combination splits between links
-block            may go to           peak Mbps
-203.0.113.0/24   cloud, upstream         686.0
-198.18.192.0/18  exchange, upstream      245.0
+block            may go to           peak Mbps  own peak Mbps
+203.0.113.0/24   cloud, upstream         686.0          672.0
+198.18.192.0/18  exchange, upstream      245.0          240.0
 ```
 
 - **Billed Mbps** is the upstream's rate at the percentile, or the commit if that's more.
 - **Unsure** traffic is in a measured block that the routes split between links. The total and the **sure saving** suppose that the upstream carries all of it. Measuring those blocks in smaller parts settles it.
+- **Own peak** is an unsure block's own rate at the billed percentile, over all the file's intervals. It can set the bill once an offer has emptied the busiest ones, so the list is ordered by the greater of each block's two rates.
 - **At most** is a ceiling on the saving, if the unsure traffic used the spare room of the offers that may get it.
 - **Overflow** is routed to an offer that has no room for it, and is billed as upstream traffic.
 - **Overfull** counts the intervals, out of all those in the file, in which some offer may get more than its capacity: its sure traffic, plus all the unsure traffic that may go to it. Check it before you buy, since the overflow column only averages the busiest intervals.

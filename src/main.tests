@@ -52,8 +52,8 @@ test "the report, as worked out by hand" with scenarios {
     none           0.0     0.0     135.0       0.0     0.0  135.0
 
     Unsure blocks, which at least one combination splits between links
-    block          may go to       peak Mbps
-    2001:db8::/32  wide, upstream       10.0
+    block          may go to       peak Mbps  own peak Mbps
+    2001:db8::/32  wide, upstream       10.0           10.0
 
     """
 
@@ -74,7 +74,7 @@ test "peak traffic is the average of the intervals at or above the billed level"
     expect lines[4] == "wide 10.0 20.00 30.00 50.00 70.00 90.00 0"
     expect lines[9] == "Peak traffic in Mbps, averaged over the 3 busiest intervals"
     expect lines[11] == "wide 61.7 0.0 0.0 0.0 11.7 73.3"
-    expect lines[18] == "2001:db8::/32 wide, upstream 11.7"
+    expect lines[18] == "2001:db8::/32 wide, upstream 11.7 10.0"
   })
 }
 
@@ -220,8 +220,8 @@ test "unsure traffic can make an offer overfull" with scenarios {
     none     0.0     110.0       0.0     0.0  110.0
 
     Unsure blocks, which at least one combination splits between links
-    block          may go to     peak Mbps
-    2001:db8::/32  ix, upstream       40.0
+    block          may go to     peak Mbps  own peak Mbps
+    2001:db8::/32  ix, upstream       40.0           40.0
 
     """
 
@@ -257,8 +257,8 @@ test "a block that two offers cover between them is unsure, and may fit in eithe
     ix+video  0.0    0.0       0.0       0.0   800.0  800.0
 
     Unsure blocks, which at least one combination splits between links
-    block        may go to            peak Mbps
-    10.1.0.0/16  ix, video, upstream      800.0
+    block        may go to            peak Mbps  own peak Mbps
+    10.1.0.0/16  ix, video, upstream      800.0          800.0
 
     """
 
@@ -283,7 +283,7 @@ test "the busiest unsure blocks are listed, and the rest are counted" with scena
   with_tool(() => {
     write_file("routes", "{routes}upstream,10.0.1.128/25")
     expect run_command("{usual} --unsure 1").stdout.lines().last_items(2) == [
-      "10.0.1.0/24  wide, narrow, upstream       80.0",
+      "10.0.1.0/24  wide, narrow, upstream       80.0           80.0",
       "and 1 more, which --unsure 2 lists too",
     ]
 
@@ -781,9 +781,9 @@ test "unsure traffic gets only the room that steering leaves, and may overfill i
     none        0.0    0.0     320.0       0.0     0.0  320.0      0.0
 
     Unsure blocks, which at least one combination splits between links
-    block        may go to            peak Mbps
-    10.2.0.0/16  ix, upstream              50.0
-    10.3.0.0/16  video, ix, upstream        0.0
+    block        may go to            peak Mbps  own peak Mbps
+    10.2.0.0/16  ix, upstream              50.0           50.0
+    10.3.0.0/16  video, ix, upstream        0.0           10.0
 
     """
 
@@ -1011,8 +1011,8 @@ test "a new offer's unsure traffic only counts towards the most that it may save
     ix        200.0    0.0     220.0       0.0     0.0  420.0
 
     Unsure blocks, which at least one combination splits between links
-    block        may go to        peak Mbps
-    10.2.0.0/16  cloud, upstream       80.0
+    block        may go to        peak Mbps  own peak Mbps
+    10.2.0.0/16  cloud, upstream       80.0           80.0
 
     """
 
@@ -1225,5 +1225,27 @@ test "unsure blocks are ordered by the greater of their two rates" with scenario
     write_file("routes", "link,block\nix,20.0.0.0/9\nix,30.0.0.0/9\nix,40.0.0.0/9\nix,50.0.0.0/9\n")
     write_file("traffic", rows)
     expect run_command("{usual} --unsure 3") == CommandResult { stdout }
+  })
+}
+
+test "a byte decides the order of unsure blocks, and a tie goes to the first in the file"
+    with scenarios {
+  rows = """
+    interval,block,bytes
+    2026-11-01T03:05:00Z,30.0.0.0/8,37500000
+    2026-11-01T03:00:00Z,20.0.0.0/8,37500000
+    2026-11-01T03:00:00Z,10.0.0.0/8,3750000000
+    2026-11-01T03:05:00Z,40.0.0.0/8,37500001
+    """
+
+  with_tool(() => {
+    write_file("offers", "name,monthly_price,capacity_mbps\nix,50,1000\n")
+    write_file("routes", "link,block\nix,20.0.0.0/9\nix,30.0.0.0/9\nix,40.0.0.0/9\n")
+    write_file("traffic", rows)
+    expect printed_by(usual).last_items(3) == [
+      "40.0.0.0/8 ix, upstream 0.0 1.0",
+      "30.0.0.0/8 ix, upstream 0.0 1.0",
+      "20.0.0.0/8 ix, upstream 1.0 1.0",
+    ]
   })
 }

@@ -153,13 +153,14 @@ fn unsure_blocks(study: Study, spellings: [Text], most: Size) -> Text {
   if unsure.is_empty() { return "Every measured block can be assigned confidently.\n" }
 
   count = study.busy_intervals().size
-  var rows: List<List<Text>> = [["block", "may go to", "peak Mbps"]]
+  var rows: List<List<Text>> = [["block", "may go to", "peak Mbps", "own peak Mbps"]]
   for entry in unsure.first_items(most) {
     names = entry.links.sorted_by(link => link.rank()).map(link => link_name(link, study))
     rows.push([
       spellings[entry.block],
       names.join(", "),
       mbps(entry.busy_bytes, count, study.contract),
+      mbps(entry.own_peak, 1, study.contract),
     ])
   }
 

@@ -5,6 +5,7 @@ import cores
 import ./billing { Contract, Money, Reais }
 import ./coverage { Coverage, Destination }
 import ./loads { ByteCount, Interval, Loads, bytes_in, other_parts, possible_bytes, sure_bytes }
+import ./own_peaks { own_peaks }
 import ./pools { Pools }
 import ./real_traffic {
   RealMonth, always_fits, cost_is_bounded, costs_between, could_bill_at, traffic_fits,
@@ -615,7 +616,15 @@ pub proof fn savings_start_from_total(
 }
 
 // A measured block that some combination splits. `links` has every link that may get a part.
-pub data UnsureBlock { block: Size, links: List<Link>, busy_bytes: i128 }
+pub data UnsureBlock {
+  block: Size,
+  links: List<Link>,
+  busy_bytes: i128,  // added up over the busy intervals
+  own_peak: Int,     // its own bytes in one interval, at the billed percentile
+}
+
+// The greater of its two rates, as the bytes in `busy` intervals, so that nothing is rounded.
+fn UnsureBlock.weight(self, busy: Size) -> i128 { max(@busy_bytes, i128(@own_peak) * busy) }
 
 // Whether some combination of the offers splits the block, and gives the link a part.
 pub spec fn Study.may_share(self, block: Int, link: Link) -> Bool {
@@ -630,7 +639,7 @@ pub spec fn Study.is_shared_with(self, block: Int, link: Link, bought: Combinati
   @coverage.is_split(block, bought) and @coverage.reaches(block, link, bought)
 }
 
-// The busiest comes first.
+// The highest rate comes first, and a tie goes to the block that the file mentions first.
 pub fn Study.unsure_blocks(self) -> List<UnsureBlock> {
   // **Just the blocks that some combination splits are listed,** with the links that get a part.
   claim every block in 0..@coverage.blocks.size {
@@ -646,16 +655,19 @@ pub fn Study.unsure_blocks(self) -> List<UnsureBlock> {
       and every link: Link { entry.links.has(link) == @may_share(entry.block, link) }
   }
 
+  busy = @busy_intervals()
   var busy_bytes = List.filled(@coverage.blocks.size, i128(0))
-  for at in @busy_intervals() {
+  for at in busy {
     for sample in @intervals[at].samples { busy_bytes[sample.block] += sample.bytes }
   }
 
+  peaks = own_peaks(@contract, @intervals, @coverage.blocks.size)
   blocks = List.filled_by(@coverage.blocks.size, block => {
-    UnsureBlock { block, links: @links_sharing(block), busy_bytes: busy_bytes[block] }
+    links = @links_sharing(block)
+    UnsureBlock { block, links, busy_bytes: busy_bytes[block], own_peak: peaks[block] }
   })
 
-  blocks.filter(entry => not entry.links.is_empty()).sorted_by(entry => -entry.busy_bytes)
+  blocks.filter(entry => not entry.links.is_empty()).sorted_by(entry => -entry.weight(busy.size))
 }
 
 // Two links that split a block still do without the other offers, so pairs show every split. An
