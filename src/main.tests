@@ -1249,3 +1249,88 @@ test "a byte decides the order of unsure blocks, and a tie goes to the first in 
     ]
   })
 }
+
+test "a block that's left in beside its halves gets a warning" with scenarios {
+  rows = """
+    interval,block,bytes
+    2026-11-01T03:00:00Z,10.0.0.0/9,15000000000
+    2026-11-01T03:00:00Z,10.128.0.0/9,15000000000
+    2026-11-01T03:00:00Z,10.0.0.0/8,30000000000
+    2026-11-01T03:05:00Z,10.0.0.0/9,11250000000
+    2026-11-01T03:05:00Z,10.128.0.0/9,11250000000
+    2026-11-01T03:05:00Z,10.0.0.0/8,22500000000
+    2026-11-01T03:10:00Z,10.0.0.0/9,3750000000
+    2026-11-01T03:10:00Z,10.128.0.0/9,3750000000
+    """
+
+  stdout = """
+    3 intervals of 300 s, starting from 2026-11-01T03:00:00Z to 2026-11-01T03:10:00Z
+    Warning: traffic rows overlap in 2 intervals, and are added up. See 10.0.0.0/8 at 2026-11-01T03:00:00Z.
+
+    Monthly cost in R$, cheapest first, with the upstream billed at percentile 95
+    offers  billed Mbps  upstream   fees    total  sure saving  at most  overfull
+    ix           1200.0   2400.00  50.00  2450.00       750.00  1950.00         1
+    none         1600.0   3200.00   0.00  3200.00         0.00     0.00         0
+    Overfull counts the intervals in which an offer may get more than its capacity. Routers drop the excess unless you steer it to the upstream.
+
+    Peak traffic in Mbps, averaged over the 1 busiest interval
+    offers     ix  upstream  overflow  unsure   total
+    ix      400.0     400.0       0.0   800.0  1600.0
+    none      0.0    1600.0       0.0     0.0  1600.0
+
+    Unsure blocks, which at least one combination splits between links
+    block       may go to     peak Mbps  own peak Mbps
+    10.0.0.0/8  ix, upstream      800.0          800.0
+
+    """
+
+  with_tool(() => {
+    write_file("offers", "name,monthly_price,capacity_mbps\nix,50,1000\n")
+    write_file("routes", "link,block\nix,10.0.0.0/9\n")
+    write_file("traffic", rows)
+    expect run_command(usual) == CommandResult { stdout }
+  })
+}
+
+test "the ledger's warnings go to standard error, in order" with scenarios {
+  terms = """
+    name,monthly_price,capacity_mbps
+    video,100,400
+    ix,50,1000
+    cloud,50,1000
+    """
+
+  rows = """
+    interval,block,bytes
+    2026-11-01T03:10:00Z,2001:DB8::/32,0
+    2026-11-01T03:10:00Z,10.1.0.0/16,375000000
+    2026-11-01T03:10:00Z,10.1.0.0/16,375000000
+    2026-11-01T03:00:00Z,10.1.0.0/16,9375000000
+    2026-11-01T03:00:00Z,10.1.0.0/16,9375000000
+    2026-11-01T03:00:00Z,2001:db8::/32,0
+    2026-11-01T03:00:00Z,2001:db8:0::/32,0
+    """
+
+  stdout = """
+    offers,interval,video,ix,cloud,upstream,overflow,unsure,total
+    ix+cloud,2026-11-01T03:00:00Z,0,0,0,0,0,18750000000,18750000000
+    ix+cloud,2026-11-01T03:10:00Z,0,0,0,0,0,750000000,750000000
+    video+ix+cloud,2026-11-01T03:00:00Z,15000000000,0,0,0,3750000000,0,18750000000
+    video+ix+cloud,2026-11-01T03:10:00Z,750000000,0,0,0,0,0,750000000
+
+    """
+
+  stderr = """
+    Warning: the file skips 1 interval, which the estimates leave out. Is --interval-seconds right?
+    Warning: no routes are listed for cloud. Is the routes' file complete?
+    Warning: traffic rows overlap in 2 intervals, and are added up. See 2001:DB8::/32 at 2026-11-01T03:00:00Z.
+
+    """
+
+  with_tool(() => {
+    write_file("offers", terms)
+    write_file("routes", "link,block\nix,10.1.0.0/17\nvideo,10.1.0.0/17\nvideo,10.1.128.0/17\n")
+    write_file("traffic", rows)
+    expect run_command("{usual} --have ix+cloud --ledger") == CommandResult { stdout, stderr }
+  })
+}
