@@ -289,7 +289,7 @@ fn Case.period(self) -> List<Text> {
 }
 
 // The lines that follow the summary's heading, and that the ledger prints on standard error.
-pub fn Case.warnings(self) -> List<Text> { @gap_warning() + @routes_warning() }
+pub fn Case.warnings(self) -> List<Text> { @gap_warning() + @routes_warning() + @overlap_warning() }
 
 fn Case.gap_warning(self) -> List<Text> {
   slots = @intervals().map(rows => Int(rows[0].slot))
@@ -304,6 +304,24 @@ fn Case.routes_warning(self) -> List<Text> {
   missing = @names().filter(name => not listed.has(name))
   if missing.is_empty() { return [] }
   ["Warning: no routes are listed for {missing.join(", ")}. Is the routes' file complete?"]
+}
+
+fn Case.overlap_warning(self) -> List<Text> {
+  overlapping = @intervals().filter(rows => rows.any(row => covers_another(row.block, rows)))
+  earliest = overlapping.first() else return []
+  named = @rows().first_where(row => covers_another(row.block, earliest))
+    else panic("the interval's rows are in the file")
+
+  count = overlapping.size.with_noun("interval", "intervals")
+  example = "{@spelling(named)} at {time.Timestamp.of(@start(earliest[0].slot))}"
+  ["Warning: traffic rows overlap in {count}, and are added up. See {example}."]
+}
+
+// Whether the block is in the rows, and has every host of a second row too.
+fn covers_another(block: Small, rows: [Row]) -> Bool {
+  inside =
+    rows.filter(row => block.has(row.block.family, row.block.host) and row.block.bits <= block.bits)
+  inside.size > 1 and inside.any(row => row.block.bits == block.bits)
 }
 
 fn Case.costs(self, bills: [Bill]) -> List<Text> {
