@@ -22,7 +22,7 @@
 - The upstream bills a percentile of the intervals, the 95th by default.
 - There's one direction, and traffic is taken to follow the advertised routes.
 - A block that a combination splits is unsure, even if its offers cover all of it between them. So adding an offer can lower the sure saving by more than its price.
-- Repeated and nested traffic rows add up.
+- Repeated and nested traffic rows add up, and get a warning if they're in the same interval and family, whatever their spelling or bytes. It counts those intervals, and names the earliest, in UTC. Of the blocks that repeat or contain another there, it names the one that the whole file mentions first, as first spelled.
 - Up to 12 offers are compared, and more are refused. Their names are compared byte for byte, so two may look alike.
 - Traffic above an offer's capacity is overflow. What `--steer` doesn't move to another offer is priced as upstream traffic.
 - `overfull` counts the intervals, out of all those in the file, in which some bought offer may get more bytes than its capacity. An offer may get its sure traffic, less what it sheds or plus what it receives by steering, plus all the traffic of the blocks that the combination splits and sends partly to it. Exactly full isn't overfull, and an interval counts once. If any count is above 0, a line under the table explains it. It affects no cost, nor the order of the rows.

@@ -72,6 +72,7 @@ A month of five-minute totals for 2,000 blocks, against a million routes, took 1
 The summary opens with these warnings, in this order. They change no figure, and the exit code stays 0.
 - **The file skips intervals,** which the estimates leave out.
 - **No routes are listed for an offer.** It then seems to carry nothing, so another offer may seem to save what it already carries. **Other missing routes go unnoticed, including the upstream's,** and can make a saving look sure in the same way.
+- **Traffic rows overlap,** since an interval has two rows for one block, or one block inside another. They're added up, so if you measure a block in parts, remove its old rows. The warning names a block and an interval to look at.
 
 ## Starting from what you have
 With `--have`, the two tables and the ledger list only the combinations that include those offers, and the savings are measured against what you pay today, with just those offers and after any steering. Every other figure is as it is without `--have`. With `--have exchange`, the sample's costs are:

@@ -28,6 +28,10 @@ pub type Block {
   // **A block is all the addresses that share its first `length` bits.**
   claim @length <= @family.bits and @span.is_aligned(@family.bits - @length)
 
+pub fn Block.contains(self, other: Block) -> Bool {
+  @family == other.family and @span.contains(other.span)
+}
+
 pub spec fn Span.size(self) -> Int { @last - @first + 1 }
 
 // Addresses are counted from the lowest, since they're stored less 2^127.

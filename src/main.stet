@@ -67,13 +67,14 @@ fn run(options: Options) {
   traffic = load(options.traffic, path => inputs.read_traffic(path, contract))
   coverage = Coverage(routes, traffic.blocks.keys())
   study = Study { contract, offers, coverage, intervals: take traffic.intervals, steered }
+  spellings = traffic.blocks.values()
 
   io.with_stdout(print => {
     if options.ledger {
-      for warning in report.warnings(study) { io.print_error(warning) }
+      for warning in report.warnings(study, spellings) { io.print_error(warning) }
       report.ledger(study, have, print)
     } else {
-      print(report.summary(study, have, traffic.blocks.values(), options.unsure))
+      print(report.summary(study, have, spellings, options.unsure))
     }
   }) catch e {
     fail match e {

@@ -207,6 +207,7 @@ test "unsure traffic can make an offer overfull" with scenarios {
 
   stdout = """
     2 intervals of 300 s, starting from 2026-11-01T03:00:00Z to 2026-11-01T03:05:00Z
+    Warning: traffic rows overlap in 2 intervals, and are added up. See 2001:db8::/32 at 2026-11-01T03:00:00Z.
 
     Monthly cost in R$, cheapest first, with the upstream billed at percentile 95
     offers  billed Mbps  upstream   fees   total  sure saving  at most  overfull

@@ -5,6 +5,7 @@ import time { Timestamp }
 import unicode { Align }
 import ./billing { Contract }
 import ./loads { other_parts }
+import ./overlaps { find_overlap }
 import ./pitfalls
 import ./routes { Combination, Link, OfferId }
 import ./study { Estimate, Study }
@@ -14,7 +15,7 @@ import ./study { Estimate, Study }
 pub fn summary(study: Study, have: Combination, spellings: [Text], most_unsure: Size) -> Text {
   estimates = study.estimates(have)
   [
-    period(study, have),
+    period(study, have, spellings),
     costs(study, have, estimates),
     busy_traffic(study, estimates),
     unsure_blocks(study, spellings, most_unsure),
@@ -51,12 +52,12 @@ fn ledger_rows(study: Study, bought: Combination) -> Text {
   writer.take_text()
 }
 
-fn period(study: Study, have: Combination) -> Text {
+fn period(study: Study, have: Combination, spellings: [Text]) -> Text {
   (count, seconds) = (study.intervals.size, study.contract.interval_seconds)
   (first, last) = (study.intervals[0].start, study.intervals[count - 1].start)
   var text = "{count.with_noun("interval", "intervals")} of {seconds} s, "
   text.add("starting from {Timestamp.of(first)} to {Timestamp.of(last)}\n")
-  for warning in warnings(study) { text.add("{warning}\n") }
+  for warning in warnings(study, spellings) { text.add("{warning}\n") }
   if not have.is_empty() { text.add("Already connected to {study.name_of(have)}\n") }
   if study.is_steering() {
     text.add("Steering the overflow of {study.name_of(study.steered)}\n")
@@ -66,8 +67,10 @@ fn period(study: Study, have: Combination) -> Text {
 }
 
 // A line for each sign that the files may be wrong.
-pub fn warnings(study: Study) -> List<Text> {
-  [gap_warning(study), routes_warning(study)].filter_map(warning => warning)
+pub fn warnings(study: Study, spellings: [Text]) -> List<Text> {
+  [gap_warning(study), routes_warning(study), overlap_warning(study, spellings)].filter_map(
+    warning => warning
+  )
 }
 
 // One line, if any intervals are missing between the first and the last.
@@ -84,6 +87,13 @@ fn routes_warning(study: Study) -> Text? {
   missing = pitfalls.offers_without_routes(study.coverage.routes, study.offers.size)
   if missing.is_empty() { return none }
   "Warning: no routes are listed for {offer_names(missing, study)}. Is the routes' file complete?"
+}
+
+fn overlap_warning(study: Study, spellings: [Text]) -> Text? {
+  overlap = try find_overlap(study.intervals, study.coverage.blocks)
+  count = overlap.intervals.with_noun("interval", "intervals")
+  example = "{spellings[overlap.block]} at {Timestamp.of(study.intervals[overlap.earliest].start)}"
+  "Warning: traffic rows overlap in {count}, and are added up. See {example}."
 }
 
 fn offer_names(ids: [OfferId], study: Study) -> Text {

@@ -25,20 +25,23 @@ awk 'BEGIN {
 }'
 
 "$PROGRAM" offers routes traffic --price 10 > report
-cheapest=$(sed -n 5p report | tr -s ' ')
+overlap='Warning: traffic rows overlap in 8,928 intervals, and are added up.'
+[ "$(sed -n 2p report)" = "$overlap See 1.0.0.0/9 at 2026-12-01T00:00:00Z." ]
+cheapest=$(sed -n 6p report | tr -s ' ')
 all=p1+p2+p3+p4+p5+p6+p7+p8+p9+p10+p11+p12
 [ "$cheapest" = "$all 24.0 240.00 120.00 360.00 240.00 240.00 $((31 * 288))" ]
 
 # If I have one offer, half of the combinations are listed, and each saves R$ 20 less.
 "$PROGRAM" offers routes traffic --price 10 --have p12 > report
-cheapest=$(sed -n 6p report | tr -s ' ')
+cheapest=$(sed -n 7p report | tr -s ' ')
 [ "$cheapest" = "$all 24.0 240.00 120.00 360.00 220.00 220.00 $((31 * 288))" ]
 [ "$(grep -c '^p[0-9]' report)" = $((2 * 2048)) ]
 
 # With three of the offers, each row of the ledger adds up to the 60 Mbps that were measured.
 head -n 4 offers > three_offers
 grep -E '^(link|p[123]),' routes > three_routes
-"$PROGRAM" three_offers three_routes traffic --price 10 --ledger > ledger
+"$PROGRAM" three_offers three_routes traffic --price 10 --ledger > ledger 2> warnings
+[ "$(cat warnings)" = "$overlap See 1.0.0.0/9 at 2026-12-01T00:00:00Z." ]
 awk -F, '
   NR > 1 && $3 + $4 + $5 + $6 + $7 + $8 == 60 * 37500000 { balanced++ }
   END { exit !(balanced == NR - 1 && balanced == 8 * 31 * 288) }
@@ -52,5 +55,5 @@ awk 'BEGIN {
     for (other = 1; other <= 12; other++) printf "p%d,%d.0.0.0/10\n", offer, other
 }' | cat routes - > overlapping_routes
 "$PROGRAM" uneven_offers overlapping_routes traffic --price 10 --steer "$all" > report
-cheapest=$(sed -n 6p report | tr -s ' ')
+cheapest=$(sed -n 7p report | tr -s ' ')
 [ "$cheapest" = "$all 12.0 120.00 120.00 240.00 360.00 360.00 60.00 $((31 * 288))" ]

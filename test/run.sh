@@ -24,11 +24,16 @@ printf 'interval,block,bytes\n2026-11-01T23:00:00Z,10.1.0.0/16,3000000000\n' > t
 expect_exit 0 "$PROGRAM" offers routes traffic --price 2
 expect_text out 'ix              0.0      0.00  50.00   50.00       110.00   110.00         0'
 
-# The ledger's warning comes before its CSV, even if both go to one file.
+# The ledger's warnings come before its CSV, even if both go to one file.
+echo 'cloud,50,100' >> offers
 echo '2026-11-02T00:00:00Z,10.1.0.0/16,1' >> traffic
+echo '2026-11-02T00:00:00Z,10.0.0.0/8,1' >> traffic
 "$PROGRAM" offers routes traffic --price 2 --ledger > both 2>&1
 head -n 1 both > first
 expect_text first 'Warning: the file skips 11 intervals'
+head -n 3 both > first
+expect_text first 'Warning: no routes are listed for cloud.'
+expect_text first 'Warning: traffic rows overlap in 1 interval,'
 
 echo 'ix,::ffff:10.0.0.0/104' >> routes
 expect_exit 1 "$PROGRAM" offers routes traffic --price 2
