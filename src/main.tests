@@ -1335,3 +1335,54 @@ test "the ledger's warnings go to standard error, in order" with scenarios {
     expect run_command("{usual} --have ix+cloud --ledger") == CommandResult { stdout, stderr }
   })
 }
+
+test "offers that advertise the same block are named in the order that decides the tie"
+    with scenarios {
+  terms = """
+    name,monthly_price,capacity_mbps
+    video,50,1000
+    ix,50,100
+    cloud,50,1000
+    """
+
+  advertised = """
+    link,block
+    ix,10.0.0.0/8
+    video,10.0.0.0/8
+    ix,20.0.0.0/7
+    cloud,20.0.0.0/8
+    cloud,20.0.0.0/8
+    upstream,20.0.0.0/8
+    """
+
+  stdout = """
+    1 interval of 300 s, starting from 2026-11-01T03:00:00Z to 2026-11-01T03:00:00Z
+    Already connected to ix
+    Where offers advertise the same block, your routers have to prefer them in this order: video, ix
+
+    Monthly cost in R$, cheapest first, with the upstream billed at percentile 95
+    offers          billed Mbps  upstream    fees    total  sure saving  at most  overfull
+    video+ix                0.0      0.00  100.00   100.00      1350.00  1350.00         0
+    video+ix+cloud          0.0      0.00  150.00   150.00      1300.00  1300.00         0
+    ix                    700.0   1400.00   50.00  1450.00         0.00     0.00         1
+    ix+cloud              700.0   1400.00  100.00  1500.00       -50.00   -50.00         1
+    Overfull counts the intervals in which an offer may get more than its capacity. Routers drop the excess unless you steer it to the upstream.
+
+    Peak traffic in Mbps, averaged over the 1 busiest interval
+    offers          video     ix  cloud  upstream  overflow  unsure  total
+    video+ix        800.0    0.0    0.0       0.0       0.0     0.0  800.0
+    video+ix+cloud  800.0    0.0    0.0       0.0       0.0     0.0  800.0
+    ix                0.0  100.0    0.0       0.0     700.0     0.0  800.0
+    ix+cloud          0.0  100.0    0.0       0.0     700.0     0.0  800.0
+
+    Every measured block can be assigned confidently.
+
+    """
+
+  with_tool(() => {
+    write_file("offers", terms)
+    write_file("routes", advertised)
+    write_file("traffic", "interval,block,bytes\n2026-11-01T03:00:00Z,10.0.0.0/8,30000000000\n")
+    expect run_command("{usual} --have ix") == CommandResult { stdout }
+  })
+}
