@@ -286,6 +286,21 @@ fn Case.period(self) -> List<Text> {
     + @warnings()
     + @if_connected("Already connected to {name_of(@had())}")
     + @if_steering("Steering the overflow of {name_of(@named())}")
+    + @ties()
+}
+
+fn Case.ties(self) -> List<Text> {
+  offered = @advertised()
+    .filter(((owner, _)) => owner != 3)
+    .map(((owner, block)) => (owner_names[owner], block.written()))
+  tied = @names().filter(name => {
+    own = offered.filter(((by, _)) => by == name).map(((_, block)) => block)
+    offered.any(((by, block)) => by != name and own.has(block))
+  })
+
+  if tied.is_empty() { return [] }
+  advice = "your routers have to prefer them in this order"
+  ["Where offers advertise the same block, {advice}: {tied.join(", ")}"]
 }
 
 // The lines that follow the summary's heading, and that the ledger prints on standard error.
