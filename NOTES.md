@@ -27,7 +27,7 @@
 - Traffic above an offer's capacity is overflow. What `--steer` doesn't move to another offer is priced as upstream traffic.
 - `overfull` counts the intervals, out of all those in the file, in which some bought offer may get more bytes than its capacity. An offer may get its sure traffic, less what it sheds or plus what it receives by steering, plus all the traffic of the blocks that the combination splits and sends partly to it. Exactly full isn't overfull, and an interval counts once. If any count is above 0, a line under the table explains it. It affects no cost, nor the order of the rows.
 - "Billed Mbps" is the rate at the percentile or the commit, whichever is more. The commit has no part in the peak table, or in which intervals are the busiest.
-- If links advertise the same block, the offer that's listed first wins, and the upstream comes last.
+- If links advertise the same block, the offer that's listed first wins, and the upstream comes last. The last of the summary's opening lines names, in the file's order, each offer that advertises exactly the same block as another offer, measured or not, whatever I already have. The upstream doesn't count, and the ledger doesn't print that line.
 - A measured block is sure if several of one offer's smaller blocks cover it between them.
 - A block is refused if it's IPv4 mapped into IPv6, is IPv6 with a dotted part, has bits set past its length, has a zone or has no length.
 - Any wrong row stops the run, including a route for an offer that isn't listed. Extra columns, repeats of a route, and spaces around cells and column names are ignored.

@@ -74,6 +74,8 @@ The summary opens with these warnings, in this order. They change no figure, and
 - **No routes are listed for an offer.** It then seems to carry nothing, so another offer may seem to save what it already carries. **Other missing routes go unnoticed, including the upstream's,** and can make a saving look sure in the same way.
 - **Traffic rows overlap,** since an interval has two rows for one block, or one block inside another. They're added up, so if you measure a block in parts, remove its old rows. The warning names a block and an interval to look at.
 
+If two offers advertise exactly the same block, the one that's listed first in OFFERS wins it, and that alone can decide a saving. The summary's opening lines then end with those offers, in **the order in which your routers have to prefer them.** If they prefer another, list the offers in that order.
+
 ## Starting from what you have
 With `--have`, the two tables and the ledger list only the combinations that include those offers, and the savings are measured against what you pay today, with just those offers and after any steering. Every other figure is as it is without `--have`. With `--have exchange`, the sample's costs are:
 

@@ -709,6 +709,7 @@ test "steering makes a small direct link worth buying" with scenarios {
   stdout = """
     1 interval of 300 s, starting from 2026-11-01T03:00:00Z to 2026-11-01T03:00:00Z
     Steering the overflow of video
+    Where offers advertise the same block, your routers have to prefer them in this order: video, exchange
 
     Monthly cost in R$, cheapest first, with the upstream billed at percentile 95
     offers          billed Mbps  upstream     fees     total  sure saving  at most  from steering  overfull
@@ -765,6 +766,7 @@ test "unsure traffic gets only the room that steering leaves, and may overfill i
     5 intervals of 300 s, starting from 2026-11-01T03:00:00Z to 2026-11-01T03:25:00Z
     Warning: the file skips 1 interval, which the estimates leave out. Is --interval-seconds right?
     Steering the overflow of video+ix
+    Where offers advertise the same block, your routers have to prefer them in this order: video, ix
 
     Monthly cost in R$, cheapest first, with the upstream billed at percentile 95
     offers    billed Mbps  upstream    fees   total  sure saving  at most  from steering  overfull
@@ -808,6 +810,7 @@ test "the percentile is taken afresh after steering, and the commit still holds"
   stdout = """
     2 intervals of 300 s, starting from 2026-11-01T03:00:00Z to 2026-11-01T03:05:00Z
     Steering the overflow of video
+    Where offers advertise the same block, your routers have to prefer them in this order: video, ix
 
     Monthly cost in R$, cheapest first, with the upstream billed at percentile 95
     offers    billed Mbps  upstream    fees   total  sure saving  at most  from steering  overfull
@@ -870,6 +873,7 @@ test "savings are measured against the offers that I have" with scenarios {
   stdout = """
     1 interval of 300 s, starting from 2026-11-01T03:00:00Z to 2026-11-01T03:00:00Z
     Already connected to exchange
+    Where offers advertise the same block, your routers have to prefer them in this order: video, exchange
 
     Monthly cost in R$, cheapest first, with the upstream billed at percentile 95
     offers                billed Mbps  upstream     fees    total  sure saving  at most  overfull
@@ -922,6 +926,7 @@ test "if I have every offer there's one row, and no other row's overfull is expl
   stdout = """
     2 intervals of 300 s, starting from 2026-11-01T03:00:00Z to 2026-11-01T03:05:00Z
     Already connected to ix+video
+    Where offers advertise the same block, your routers have to prefer them in this order: ix, video
 
     Monthly cost in R$, cheapest first, with the upstream billed at percentile 95
     offers    billed Mbps  upstream    fees   total  sure saving  at most  overfull
@@ -964,6 +969,7 @@ test "what I pay today is after steering" with scenarios {
     Warning: the file skips 1 interval, which the estimates leave out. Is --interval-seconds right?
     Already connected to video+ix
     Steering the overflow of video
+    Where offers advertise the same block, your routers have to prefer them in this order: video, ix, cloud
 
     Monthly cost in R$, cheapest first, with the upstream billed at percentile 95
     offers          billed Mbps  upstream    fees   total  sure saving  at most  from steering  overfull
@@ -1100,8 +1106,8 @@ test "traffic that the exchange may already carry isn't a sure saving" with scen
     write_file("routes", "link,block\nix,10.1.0.0/17\ncloud,10.1.0.0/17\ncloud,10.1.128.0/17\n")
     write_file("traffic", "interval,block,bytes\n2026-11-01T03:00:00Z,10.1.0.0/16,3750000000\n")
     lines = printed_by("{usual} --have ix")
-    expect lines[5] == "cloud+ix 0.0 0.00 80.00 80.00 -30.00 170.00 0"
-    expect lines[6] == "ix 100.0 200.00 50.00 250.00 0.00 0.00 0"
+    expect lines[6] == "cloud+ix 0.0 0.00 80.00 80.00 -30.00 170.00 0"
+    expect lines[7] == "ix 100.0 200.00 50.00 250.00 0.00 0.00 0"
   })
 }
 

@@ -1,4 +1,5 @@
 // Finds what could make a report mislead, in files that are valid. None of it changes a figure.
+import ./blocks { Block }
 import ./routes { OfferId, Route }
 
 // In the file's order.
@@ -10,4 +11,19 @@ pub fn offers_without_routes(routes: [Route], offers: Size) -> List<OfferId> {
 
   all = List.filled_by<OfferId>(offers, id => id)
   all.filter(id => routes.all(route => route.link != :offer(id)))
+}
+
+// In the file's order, which is the one that breaks their ties.
+pub fn tied_offers(routes: [Route], offers: Size) -> List<OfferId> {
+  var first_offer = Map<Block, OfferId>(), is_tied = List.filled(offers, false)
+  for route in routes {
+    :offer(id) = route.link else continue
+    first = first_offer.get_or_insert(route.block, id)
+    if first != id {
+      is_tied[first] = true
+      is_tied[id] = true
+    }
+  }
+
+  List.filled_by<OfferId>(offers, id => id).filter(id => is_tied[id])
 }

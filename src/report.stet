@@ -63,6 +63,12 @@ fn period(study: Study, have: Combination, spellings: [Text]) -> Text {
     text.add("Steering the overflow of {study.name_of(study.steered)}\n")
   }
 
+  tied = pitfalls.tied_offers(study.coverage.routes, study.offers.size)
+  if not tied.is_empty() {
+    text.add("Where offers advertise the same block, ")
+    text.add("your routers have to prefer them in this order: {offer_names(tied, study)}\n")
+  }
+
   text
 }
 

@@ -55,5 +55,6 @@ awk 'BEGIN {
     for (other = 1; other <= 12; other++) printf "p%d,%d.0.0.0/10\n", offer, other
 }' | cat routes - > overlapping_routes
 "$PROGRAM" uneven_offers overlapping_routes traffic --price 10 --steer "$all" > report
-cheapest=$(sed -n 7p report | tr -s ' ')
+[ "$(sed -n '4s/.*in this order: //p' report)" = "$(echo "$all" | sed 's/+/, /g')" ]
+cheapest=$(sed -n 8p report | tr -s ' ')
 [ "$cheapest" = "$all 12.0 120.00 120.00 240.00 360.00 360.00 60.00 $((31 * 288))" ]
