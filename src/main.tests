@@ -1392,3 +1392,97 @@ test "offers that advertise the same block are named in the order that decides t
     expect run_command("{usual} --have ix") == CommandResult { stdout }
   })
 }
+
+test "if what I pay today is a range, both ends are given" with scenarios {
+  rows = """
+    interval,block,bytes
+    2026-11-01T03:00:00Z,10.0.0.0/8,30000000000
+    2026-11-01T03:00:00Z,20.0.0.0/8,15000000000
+    """
+
+  stdout = """
+    1 interval of 300 s, starting from 2026-11-01T03:00:00Z to 2026-11-01T03:00:00Z
+    Already connected to ix
+
+    Monthly cost in R$, cheapest first, with the upstream billed at percentile 95
+    offers    billed Mbps  upstream    fees    total  sure saving  at most  overfull
+    ix+video        800.0   1600.00  100.00  1700.00      -850.00  2350.00         0
+    ix             1200.0   2400.00   50.00  2450.00         0.00     0.00         0
+    With unsure traffic, you may pay from 850.00 to 2450.00 today. Sure saving is measured from the first, and at most from the second.
+
+    Peak traffic in Mbps, averaged over the 1 busiest interval
+    offers     ix  video  upstream  overflow  unsure   total
+    ix+video  0.0  400.0       0.0       0.0   800.0  1200.0
+    ix        0.0    0.0     400.0       0.0   800.0  1200.0
+
+    Unsure blocks, which at least one combination splits between links
+    block       may go to     peak Mbps  own peak Mbps
+    10.0.0.0/8  ix, upstream      800.0          800.0
+
+    """
+
+  with_tool(() => {
+    write_file("offers", "name,monthly_price,capacity_mbps\nix,50,1000\nvideo,50,1000\n")
+    write_file("routes", "link,block\nix,10.0.0.0/9\nvideo,20.0.0.0/8\n")
+    write_file("traffic", rows)
+    expect run_command("{usual} --have ix") == CommandResult { stdout }
+  })
+}
+
+test "all the lines that explain a report come in order" with scenarios {
+  terms = """
+    name,monthly_price,capacity_mbps
+    video,100,400
+    ix,50,1000
+    cloud,50,1000
+    """
+
+  rows = """
+    interval,block,bytes
+    2026-11-01T03:10:00Z,2001:DB8::/32,0
+    2026-11-01T03:10:00Z,10.1.0.0/16,375000000
+    2026-11-01T03:10:00Z,10.1.0.0/16,375000000
+    2026-11-01T03:00:00Z,10.1.0.0/16,9375000000
+    2026-11-01T03:00:00Z,10.1.0.0/16,9375000000
+    2026-11-01T03:00:00Z,2001:db8::/32,0
+    2026-11-01T03:00:00Z,2001:db8:0::/32,0
+    """
+
+  stdout = """
+    2 intervals of 300 s, starting from 2026-11-01T03:00:00Z to 2026-11-01T03:10:00Z
+    Warning: the file skips 1 interval, which the estimates leave out. Is --interval-seconds right?
+    Warning: no routes are listed for cloud. Is the routes' file complete?
+    Warning: traffic rows overlap in 2 intervals, and are added up. See 2001:DB8::/32 at 2026-11-01T03:00:00Z.
+    Already connected to ix
+    Steering the overflow of video
+    Where offers advertise the same block, your routers have to prefer them in this order: video, ix
+
+    Monthly cost in R$, cheapest first, with the upstream billed at percentile 95
+    offers          billed Mbps  upstream    fees    total  sure saving  at most  from steering  overfull
+    video+ix              100.0    200.00  150.00   350.00      -300.00   700.00           0.00         1
+    video+ix+cloud        100.0    200.00  200.00   400.00      -350.00   650.00           0.00         1
+    ix                    500.0   1000.00   50.00  1050.00         0.00     0.00           0.00         0
+    ix+cloud              500.0   1000.00  100.00  1100.00     -1050.00   950.00           0.00         0
+    With unsure traffic, you may pay from 50.00 to 1050.00 today. Sure saving is measured from the first, and at most from the second.
+    Overfull counts the intervals in which an offer may get more than its capacity. Routers drop the excess unless you steer it to the upstream.
+
+    Peak traffic in Mbps, averaged over the 1 busiest interval
+    offers          video   ix  cloud  upstream  overflow  unsure  total  steered
+    video+ix        400.0  0.0    0.0       0.0     100.0     0.0  500.0      0.0
+    video+ix+cloud  400.0  0.0    0.0       0.0     100.0     0.0  500.0      0.0
+    ix                0.0  0.0    0.0       0.0       0.0   500.0  500.0      0.0
+    ix+cloud          0.0  0.0    0.0       0.0       0.0   500.0  500.0      0.0
+
+    Unsure blocks, which at least one combination splits between links
+    block        may go to     peak Mbps  own peak Mbps
+    10.1.0.0/16  ix, upstream      500.0          500.0
+
+    """
+
+  with_tool(() => {
+    write_file("offers", terms)
+    write_file("routes", "link,block\nix,10.1.0.0/17\nvideo,10.1.0.0/17\nvideo,10.1.128.0/17\n")
+    write_file("traffic", rows)
+    expect run_command("{usual} --have ix --steer video") == CommandResult { stdout }
+  })
+}
