@@ -365,6 +365,14 @@ fn Case.costs(self, bills: [Bill]) -> List<Text> {
     lines.push("{name_of(bill.bought)} {rate} {money.join(" ")} {overfull}")
   }
 
+  if today.total_at_best < today.total {
+    range = "from {decimal(today.total_at_best, 2)} to {decimal(today.total, 2)}"
+    lines.push(
+      "With unsure traffic, you may pay {range} today."
+        + " Sure saving is measured from the first, and at most from the second."
+    )
+  }
+
   if is_any_overfull {
     lines.push(
       "Overfull counts the intervals in which an offer may get more than its capacity."
