@@ -1,7 +1,7 @@
 # Notes
 
 ## Open questions
-**With `--have`, what do I pay today if the offers that I have split a measured block?** The files then only give a range, and the ticket's cases don't cover it. Subtracting the two totals would break rule 3: if the exchange covers half of a block and a new offer wins all of it, the whole block would count as a sure saving, though the exchange may carry it already. So `sure saving` is measured from the least that I may pay today, and `at most` from the most. That's always safe, but it also lowers the sure saving of an offer that has nothing to do with that block. Is that too cautious? Measuring the block in smaller parts settles it.
+None.
 
 ## Rules that must always hold
 1. In every interval, the traffic across all links adds up exactly to what I measured. Nothing is lost, and overlapping offers never count it twice.
@@ -57,6 +57,7 @@
 - NAMES are read and refused as for `--steer`, and the last `--have` counts. The offers stay in the files, and count towards the limit of 12.
 - The two tables and the ledger keep their order, and a row's name and fees include the offers that I have.
 - `sure saving` is the least that I may pay today, with just those offers, less the row's total. `at most` is today's total less the least that the row may cost. Both are after any steering, and both are 0 in today's own row.
+- Whenever that least is below today's total, a line gives both, right under the cost table and above any line about overfull, even if today's is the only row.
 - `Already connected to NAMES`, in the file's order, comes after the summary's first line and any warning, and before the line about steering. The ledger doesn't print it.
 - Only the rows that are listed decide whether the line that explains overfull appears.
 - The busiest intervals and the unsure blocks still come from all the combinations, listed or not.

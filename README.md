@@ -87,7 +87,7 @@ exchange                   3760.0   5640.00  1200.00  6840.00         0.00     0
 exchange+cloud             3760.0   5640.00  1950.00  7590.00      -750.00   258.00        13
 ```
 
-If the offers that you have split a block, they may carry it already, and you may pay less than today's total. The sure saving is then measured from the least that you may pay, so **it can be less than the difference between the two totals,** even for an offer that has nothing to do with that block. Measuring the block in smaller parts settles it.
+If the offers that you have split a block, they may carry it already, and you may pay less than today's total. The sure saving is then measured from the least that you may pay, so **it can be less than the difference between the two totals,** even for an offer that has nothing to do with that block. A line under the cost table then gives both ends of what you may pay today. Measuring the block in smaller parts settles it.
 
 ## Steering
 With `--steer`, a named offer's overflow moves into the spare room of its blocks' **fallbacks**, which are the other bought offers that would win every address of the block if bought alone. As much moves as can, and the offers that are listed first receive first. Unsure traffic never moves, and no room is kept for it.

@@ -134,6 +134,11 @@ fn costs(study: Study, have: Combination, estimates: [Estimate]) -> Text {
 
   billed = "with the upstream billed at percentile {study.contract.percentile}"
   var text = section("Monthly cost in R$, cheapest first, {billed}", rows)
+  if today.cost_at_best < today.cost {
+    text.add("With unsure traffic, you may pay from {today.cost_at_best} to {today.cost} today. ")
+    text.add("Sure saving is measured from the first, and at most from the second.\n")
+  }
+
   if estimates.any(estimate => estimate.overfull_intervals > 0) {
     text.add("Overfull counts the intervals in which an offer may get more than its capacity. ")
     text.add("Routers drop the excess unless you steer it to the upstream.\n")
