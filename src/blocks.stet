@@ -29,6 +29,11 @@ pub type Block {
   claim @length <= @family.bits and @span.is_aligned(@family.bits - @length)
 
 pub fn Block.contains(self, other: Block) -> Bool {
+  claim result
+    == (@family == other.family and every address: Address {
+      if other.span.has(address) { @span.has(address) }
+    })
+
   @family == other.family and @span.contains(other.span)
 }
 
