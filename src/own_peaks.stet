@@ -1,23 +1,71 @@
 // Finds each measured block's own bytes at the billed percentile, whatever the other blocks do.
 import ./billing { Contract }
-import ./loads { Interval }
+import ./loads { Interval, bytes_in }
+
+// The block's bytes in each interval, which are 0 if it has no rows there.
+pub spec fn own_levels(block: Int, intervals: [Interval]) -> [Int] {
+  intervals.map(interval => bytes_in(interval.samples, other => other == block))
+}
 
 // Has a level for each of the `blocks` measured blocks.
 pub fn own_peaks(contract: Contract, intervals: [Interval], blocks: Size) -> List<Int> {
   require intervals.size > 0
+  claim result.size == blocks
+  claim every block, level in result { contract.bills_at(level, own_levels(block, intervals)) }
 
   free = intervals.size * (100 - contract.percentile) / 100
   var peaks = List.filled(blocks, Peak {}), sums = List.filled(blocks, 0)
-  for interval in intervals {
-    for sample in interval.samples { sums[sample.block] += sample.bytes }
+  for at, interval in intervals {
+    invariant peaks.size == blocks and sums.size == blocks and every sum in sums { sum == 0 }
+    invariant every block, peak in peaks {
+      peak.follows(own_levels(block, intervals[..at]), 0, free)
+    }
+
+    for done, sample in interval.samples {
+      invariant sums.size == blocks and every block, sum in sums {
+        sum >= 0 and sum == bytes_in(interval.samples[..done], other => other == block)
+      }
+
+      sums[sample.block] += sample.bytes
+    }
+
+    prove every block, peak in peaks {
+      peak.follows(own_levels(block, intervals[..at + 1]), sums[block], free)
+    } by {
+      prove own_levels(block, intervals[..at + 1])
+        == own_levels(block, intervals[..at]) + [sums[block]]
+    }
 
     // The block's first row takes the whole sum, and any others find 0.
-    for sample in interval.samples {
+    for done, sample in interval.samples {
+      invariant peaks.size == blocks and sums.size == blocks
+      invariant every block, peak in peaks {
+        peak.follows(own_levels(block, intervals[..at + 1]), sums[block], free)
+      }
+
+      invariant every block, sum in sums {
+        sum == 0 or any left in interval.samples[done..] { left.block == block }
+      }
+
       peaks[sample.block].add(replace(edit sums[sample.block], 0), free)
     }
   }
 
-  for edit peak in peaks { peak.raise(free) }
+  for done, edit peak in peaks {
+    invariant peaks.size == blocks and every block, each_peak in peaks {
+      each_peak.follows(own_levels(block, intervals), 0, free)
+        and (block >= done or each_peak.above.size <= free)
+    }
+
+    peak.raise(free)
+  }
+
+  prove every block, peak in peaks {
+    contract.bills_at(peak.floor, own_levels(block, intervals))
+  } by {
+    floor_is_billed(peak, own_levels(block, intervals), contract)
+  }
+
   peaks.map(peak => peak.floor)
 }
 
@@ -25,7 +73,27 @@ pub fn own_peaks(contract: Contract, intervals: [Interval], blocks: Size) -> Lis
 // only those above it are kept, which saves holding a second copy of the traffic.
 type Peak { floor: Int = 0, above: List<Int> = [] }
 
+// Whether it's right for these levels, of which `pending` has yet to be added.
+spec fn Peak.follows(self, levels: [Int], pending: Int, free: Int) -> Bool {
+  opaque
+
+  @floor >= 0
+    and (every level in @above { level > @floor })
+    and (@floor == 0 or count_over(@floor - 1, levels) > free)
+    and every bar: Int {
+      if bar >= @floor {
+        count_over(bar, @above) + Int(pending > bar) == count_over(bar, levels)
+      }
+    }
+}
+
+spec fn count_over(bar: Int, levels: [Int]) -> Int { levels.count(level => level > bar) }
+
 fn Peak.add(edit self, level: Int, free: Size) {
+  claim every levels: [Int] {
+    if (old self).follows(levels, level, free) { @follows(levels, 0, free) }
+  }
+
   if level <= @floor { return }
   @above.push(level)
   if @above.size > 2 * free { @raise(free) }
@@ -33,9 +101,28 @@ fn Peak.add(edit self, level: Int, free: Size) {
 
 // Makes `floor` exact, for the levels so far.
 fn Peak.raise(edit self, free: Size) {
+  claim @above.size <= free
+  claim every levels: [Int] {
+    if (old self).follows(levels, 0, free) { @follows(levels, 0, free) }
+  }
+
   if @above.size <= free { return }
   @above.sort()
   floor = @above[@above.size - 1 - free]
+  prove count_over(floor - 1, @above) > free and count_over(floor, @above) <= free
   @above.retain(level => level > floor)
   @floor = floor
+}
+
+proof fn floor_is_billed(peak: Peak, levels: [Int], contract: Contract) {
+  spec free = levels.size * (100 - contract.percentile) / 100
+
+  require levels.size > 0, every level in levels { level >= 0 }
+  require peak.follows(levels, 0, free), peak.above.size <= free
+
+  claim contract.bills_at(peak.floor, levels)
+
+  prove levels.count(level => level <= peak.floor) + count_over(peak.floor, levels) == levels.size
+  prove levels.count(level => level < peak.floor) + count_over(peak.floor - 1, levels)
+    == levels.size
 }

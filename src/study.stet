@@ -5,7 +5,7 @@ import cores
 import ./billing { Contract, Money, Reais }
 import ./coverage { Coverage, Destination }
 import ./loads { ByteCount, Interval, Loads, bytes_in, other_parts, possible_bytes, sure_bytes }
-import ./own_peaks { own_peaks }
+import ./own_peaks { own_levels, own_peaks }
 import ./pools { Pools }
 import ./real_traffic {
   RealMonth, always_fits, cost_is_bounded, costs_between, could_bill_at, traffic_fits,
@@ -626,6 +626,12 @@ pub data UnsureBlock {
 // The greater of its two rates, as the bytes in `busy` intervals, so that nothing is rounded.
 fn UnsureBlock.weight(self, busy: Size) -> i128 { max(@busy_bytes, i128(@own_peak) * busy) }
 
+spec fn UnsureBlock.is_listed_before(self, other: UnsureBlock, busy: Int) -> Bool {
+  own = max(@busy_bytes, @own_peak * busy)
+  others = max(other.busy_bytes, other.own_peak * busy)
+  own > others or (own == others and @block < other.block)
+}
+
 // Whether some combination of the offers splits the block, and gives the link a part.
 pub spec fn Study.may_share(self, block: Int, link: Link) -> Bool {
   opaque
@@ -654,6 +660,15 @@ pub fn Study.unsure_blocks(self) -> List<UnsureBlock> {
     entry.links.size > 0
       and every link: Link { entry.links.has(link) == @may_share(entry.block, link) }
   }
+
+  // **A block's own peak is what it would be billed for alone.**
+  claim every entry in result {
+    @contract.bills_at(entry.own_peak, own_levels(entry.block, @intervals))
+  }
+
+  // **The greater of each block's two rates decides the order,** and then the file's.
+  spec count = @busy_intervals().size
+  claim every at in 1..result.size { result[at - 1].is_listed_before(result[at], count) }
 
   busy = @busy_intervals()
   var busy_bytes = List.filled(@coverage.blocks.size, i128(0))
