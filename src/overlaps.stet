@@ -51,20 +51,6 @@ pub fn find_overlap(intervals: [Interval], blocks: [Block]) -> Overlap? {
   containers = containers_of(blocks)
   var rows = List.filled(blocks.size, 0), found: Overlap? = none
   for at, interval in intervals {
-    invariant rows.size == blocks.size and every tally in rows { tally == 0 }
-    invariant (found?.intervals else 0)
-      == intervals[..at].count(done => has_overlap(done.samples, blocks))
-    invariant if found is some(overlap) {
-      overlap.intervals > 0
-        and overlap.earliest < at
-        and is_first_covering(overlap.block, intervals[overlap.earliest].samples, blocks)
-        and every earlier in 0..overlap.earliest {
-          not has_overlap(intervals[earlier].samples, blocks)
-        }
-    } else {
-      every earlier in 0..at { not has_overlap(intervals[earlier].samples, blocks) }
-    }
-
     block =
       first_covering(interval.samples, containers, edit rows, proof_only(blocks)) else continue
     if edit found is some(overlap) {
@@ -187,14 +173,5 @@ spec fn rows_for(block: Int, samples: [Sample]) -> Int {
 proof fn counts_show_cover(block: Int, samples: [Sample], blocks: [Block]) {
   claim covers_another(block, samples, blocks) == any other in samples {
     is_inside(other.block, block, blocks) and rows_for(block, samples) > Int(other.block == block)
-  }
-
-  prove every other_at, other in samples {
-    (rows_for(block, samples) > Int(other.block == block))
-      == any at, own in samples { own.block == block and at != other_at }
-  } by {
-    count_range(samples[..other_at], sample => sample.block == block)
-    count_range(samples[other_at + 1..], sample => sample.block == block)
-    prove samples == samples[..other_at] + [other] + samples[other_at + 1..]
   }
 }

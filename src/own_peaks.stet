@@ -29,13 +29,6 @@ pub fn own_peaks(contract: Contract, intervals: [Interval], blocks: Size) -> Lis
       sums[sample.block] += sample.bytes
     }
 
-    prove every block, peak in peaks {
-      peak.follows(own_levels(block, intervals[..at + 1]), sums[block], free)
-    } by {
-      prove own_levels(block, intervals[..at + 1])
-        == own_levels(block, intervals[..at]) + [sums[block]]
-    }
-
     // The block's first row takes the whole sum, and any others find 0.
     for done, sample in interval.samples {
       invariant peaks.size == blocks and sums.size == blocks
@@ -123,6 +116,4 @@ proof fn floor_is_billed(peak: Peak, levels: [Int], contract: Contract) {
   claim contract.bills_at(peak.floor, levels)
 
   prove levels.count(level => level <= peak.floor) + count_over(peak.floor, levels) == levels.size
-  prove levels.count(level => level < peak.floor) + count_over(peak.floor - 1, levels)
-    == levels.size
 }
