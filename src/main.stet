@@ -66,6 +66,7 @@ fn run(options: Options) {
   routes = load(options.routes, path => inputs.read_routes(path, offers))
   traffic = load(options.traffic, path => inputs.read_traffic(path, contract))
   coverage = Coverage(routes, traffic.blocks.keys())
+  drop(routes)  // The coverage has its own copy, and the report needs the room.
   study = Study { contract, offers, coverage, intervals: take traffic.intervals, steered }
   spellings = traffic.blocks.values()
 

@@ -71,13 +71,14 @@ fn containers_of(blocks: [Block]) -> List<List<Size>> {
   rising = List.filled_by<Size>(blocks.size, at => at).sorted_by(at => blocks[at].span.first)
   prove every inner in 0..blocks.size { rising.has(inner) }
   prove rising.all_distinct(at => at)
+  firsts = rising.map(at => blocks[at].span.first)
   var containers = List.filled(blocks.size, List<Size>())
   for outer, block in blocks {
     invariant containers.size == blocks.size
     invariant every inner, listed in containers { lists_containers(listed, inner, blocks, outer) }
 
-    start = rising.partition_point(at => blocks[at].span.first < block.span.first)
-    end = rising.partition_point(at => blocks[at].span.first <= block.span.last)
+    start = firsts.partition_point(first => first < block.span.first)
+    end = firsts.partition_point(first => first <= block.span.last)
     prove every inner in 0..blocks.size {
       if is_inside(inner, outer, blocks) { rising[start..end].has(inner) }
     }

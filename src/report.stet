@@ -1,6 +1,7 @@
 // Writes up a study.
 import cores
 import csv
+import parallel
 import time { Timestamp }
 import unicode { Align }
 import ./billing { Contract }
@@ -14,12 +15,14 @@ import ./study { Estimate, Study }
 // each measured block.
 pub fn summary(study: Study, have: Combination, spellings: [Text], most_unsure: Size) -> Text {
   estimates = study.estimates(have)
-  [
-    period(study, have, spellings),
-    costs(study, have, estimates),
-    busy_traffic(study, estimates),
-    unsure_blocks(study, spellings, most_unsure),
-  ].join("\n")
+
+  // Each of these goes through every traffic row.
+  (opening, unsure) = parallel.both_complete(
+    () => period(study, have, spellings),
+    () => unsure_blocks(study, spellings, most_unsure),
+  )
+
+  [opening, costs(study, have, estimates), busy_traffic(study, estimates), unsure].join("\n")
 }
 
 // Prints CSV with the exact bytes on each link, for every interval of every combination that
