@@ -119,6 +119,15 @@ Steering:
 - **As much moves as those rules allow,** and the offers that are listed first receive as much as they can. The steered bytes are just those that moved.
 - **Steering never raises a total or an overfull count,** and "from steering" is exactly the difference between the two totals. It isn't a sure saving, since unsure traffic may already fill the room that it counts on.
 
+What could mislead:
+- **The offers without routes are just those that no route names.**
+- **The offers that tie are just those that advertise exactly the same block as another offer.**
+- **The intervals that overlap are just those with two rows for one block, or one block inside another of its family.** The earliest is found, and the first measured block that repeats or contains another there.
+- **An unsure block's own peak is the percentile of its own rows' bytes in each interval,** counting 0 for an interval without any.
+- **The unsure blocks are ordered by the greater of their two rates,** unrounded, and then as they were read. Working out the other rate, `peak Mbps`, is only tested.
+
+Turning those answers into the report's lines is only tested.
+
 What would really happen, however each row's bytes are spread over the addresses of its block:
 - **You'd pay no more than the total,** and no less than the best case.
 - **You'd save no less than the sure saving, and no more than "at most",** over what you really pay today. If you have no offers, both are measured from the total of `none`.
@@ -130,14 +139,14 @@ Those three suppose that traffic follows the routes, and that steering makes jus
 That a block from the Go code is no longer than its family's addresses, and has no bits set past its length. The program panics otherwise. The proofs take the Go code's word for a block's family, address and length.
 
 ## What's only tested
-- **From the files to the output.** Generated files and options go through the whole command, and every line of the ledger and the summary is compared with a slow model's (src/plain_study.tests). These have up to 3 offers, 6 intervals and 16 rows of both families, with and without `--steer` and `--have`. With the examples, that's all that checks reading the files and options, turning capacities into bytes and bytes into rates, finding today's row, the exact savings with `--have`, the unsure blocks' rates and order, the order of equal costs, showing the commit as the billed rate, the warning of skipped intervals, the line that explains overfull, and printing.
+- **From the files to the output.** Generated files and options go through the whole command, and every line of the ledger and the summary is compared with a slow model's (src/plain_study.tests). These have up to 3 offers, 6 intervals and 16 rows of both families, with and without `--steer` and `--have`. With the examples, that's all that checks reading the files and options, turning capacities into bytes and bytes into rates, finding today's row, the exact savings with `--have`, the unsure blocks' peak Mbps, which block the file mentions first and how it's spelled, the order of equal costs, showing the commit as the billed rate, the warning of skipped intervals, the wording and order of the opening lines and their names, the line with what you may pay today, the line that explains overfull, and printing.
 - **The Go code,** on generated blocks of every length in both families, its refusal of mixed forms, and the block that it advises instead.
 - That both estimates are the real cost if single addresses are measured. Otherwise they're only bounds, which the real cost can't always reach.
 - That `--have` keeps the rows in the same order.
 - That wrong rows and options are refused, by examples and damaged files.
 - That columns are found in any order and spacing.
 - That deeply nested or repeated routes don't multiply the memory that's needed.
-- That the ledger's warning comes before its CSV.
+- That the ledger's warnings come before its CSV.
 - That the search for what to steer ends, and quickly. Its answers are also compared with a library's maximum flow, with up to 12 offers.
 - A whole month with 12 offers, through the built program, with `--steer`, with `--have` and with neither.
 

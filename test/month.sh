@@ -30,6 +30,7 @@ overlap='Warning: traffic rows overlap in 8,928 intervals, and are added up.'
 cheapest=$(sed -n 6p report | tr -s ' ')
 all=p1+p2+p3+p4+p5+p6+p7+p8+p9+p10+p11+p12
 [ "$cheapest" = "$all 24.0 240.00 120.00 360.00 240.00 240.00 $((31 * 288))" ]
+[ "$(tail -n 1 report | tr -s ' ')" = "12.0.0.0/9 p12, upstream 1.0 1.0" ]
 
 # If I have one offer, half of the combinations are listed, and each saves R$ 20 less.
 "$PROGRAM" offers routes traffic --price 10 --have p12 > report
