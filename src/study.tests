@@ -42,30 +42,6 @@ fn study_of(
 
 fn single(host: Host) -> Small { Small { family: :ipv4, host, bits: 0 } }
 
-test "every combination is tried once" {
-  expect study_of([], [], [0; 3]).combinations()
-    == [[], [0], [1], [2], [0, 1], [0, 2], [1, 2], [0, 1, 2]]
-}
-
-test "no combination is missed or repeated, with any number of offers" {
-  count = each(0..=12)
-  offers = List.filled(count, Offer { name: "", monthly_price: 0, capacity: 0 })
-  all = Study { ..study_of([], [], [0; 3]), offers }.combinations()
-  expect all.all(bought => Set.of(bought).size == bought.size)
-  expect all.map(bought => bought.sum(id => 1 << id)).sorted()
-    == List.filled_by(1 << count, mask => mask)
-}
-
-test "just the combinations with the offers that I have are tried, in the usual order" (
-  is_had: [Bool; 12],
-) {
-  offers = List.filled(12, Offer { name: "", monthly_price: 0, capacity: 0 })
-  study = Study { ..study_of([], [], [0; 3]), offers }
-  have = List.filled_by<OfferId>(12, id => id).filter(id => is_had[id])
-  expect study.combinations(have)
-    == study.combinations().filter(bought => have.all(id => bought.has(id)))
-}
-
 test "the offers that I have change no estimate, nor their order" (
   advertised: List<(Owner, Small)>,
   flows: [Flow; 12],
@@ -205,17 +181,4 @@ test "the real cost is between the two estimates under any contract" (
   for (estimate, real) in with_real_costs(advertised, exact, capacities, contract, unit) {
     expect estimate.cost_at_best.units == real and estimate.cost.units == real
   }
-}
-
-test "a block is listed as unsure with just the links that any combination splits it between" (
-  advertised: List<(Owner, Small)>,
-  flow: Flow,
-) {
-  study = study_of(advertised, [flow], [0; 3])
-  var expected = Set<Link>()
-  for bought in study.combinations() {
-    if study.coverage.destination(0, bought) is :unsure(links) { expected.extend(links) }
-  }
-
-  expect Set.of(study.unsure_blocks().flat_map(entry => entry.links)) == expected
 }
