@@ -1,6 +1,6 @@
 // Prices each combination of offers.
-part study/combinations, study/unsure_blocks
-part proofs/combinations, proofs/study, proofs/unsure_blocks
+part study/combinations, study/rerouting, study/rerouting_rules, study/unsure_blocks
+part proofs/combinations, proofs/rerouting, proofs/study, proofs/unsure_blocks
 
 import cores
 import ./billing { Contract, Money, Reais }
@@ -33,209 +33,6 @@ pub fn Study.is_steering(self) -> Bool { not @steered.is_empty() }
 
 pub fn Study.name_of(self, bought: Combination) -> Text {
   if bought.is_empty() { "none" } else { bought.map(id => @offers[id].name).join("+") }
-}
-
-pub spec fn Study.bytes_won_by(self, link: Link, at: Int, bought: Combination) -> Int {
-  require 0 <= at < @intervals.size
-
-  bytes_in(@intervals[at].samples, block => @coverage.goes_wholly_to(block, link, bought))
-}
-
-// The bytes in the split blocks that the link has a part of.
-pub spec fn Study.bytes_shared_by(self, link: Link, at: Int, bought: Combination) -> Int {
-  require 0 <= at < @intervals.size
-
-  bytes_in(
-    @intervals[at].samples,
-    block => @coverage.is_split(block, bought) and @coverage.reaches(block, link, bought),
-  )
-}
-
-// Each offer's capacity less its sure traffic, before any is steered.
-pub spec fn Study.room(self, at: Int, bought: Combination) -> [Int] {
-  require 0 <= at < @intervals.size
-
-  range_list(0, @offers.size)
-    .map(id => @offers[id].capacity - @bytes_won_by(:offer(id), at, bought))
-}
-
-// Whether the block is surely the pool's owner's, which is named, and has just the pool's
-// fallbacks.
-pub spec fn Study.is_in_pool(self, block: Int, pool: Pool, bought: Combination) -> Bool {
-  opaque
-
-  @steered.has(pool.owner)
-    and @coverage.goes_wholly_to(block, :offer(pool.owner), bought)
-    and not pool.fallbacks.is_empty()
-    and every id: OfferId {
-      pool.fallbacks.has(id) == @coverage.is_fallback(block, id, pool.owner, bought)
-    }
-}
-
-pub spec fn Study.supply(self, pool: Pool, at: Int, bought: Combination) -> Int {
-  require 0 <= at < @intervals.size
-
-  bytes_in(@intervals[at].samples, block => @is_in_pool(block, pool, bought))
-}
-
-// Whether these moves steer `intervals[at]` by the rules, as much as they allow and to the first
-// offers.
-pub spec fn Study.is_steered_by(self, moves: [Parcel], at: Int, bought: Combination) -> Bool {
-  opaque
-
-  require 0 <= at < @intervals.size
-
-  is_best(moves, @room(at, bought), pool => @supply(pool, at, bought))
-}
-
-// Whether a bought offer has no room for its own blocks, and all of those that it has a part of,
-// after these moves.
-pub spec fn Study.may_overfill(self, at: Int, bought: Combination, moves: [Parcel]) -> Bool {
-  opaque
-
-  require 0 <= at < @intervals.size
-
-  any id, offer in @offers {
-    bought.has(id)
-      and @bytes_won_by(:offer(id), at, bought)
-          + @bytes_shared_by(:offer(id), at, bought)
-          - shed(moves, id)
-          + received(moves, id)
-        > offer.capacity
-  }
-}
-
-// Says what each figure of `intervals[at]` has to be, given where each address is routed.
-pub spec fn Study.is_shared_out(self, loads: Loads, at: Int, bought: Combination) -> Bool {
-  opaque
-
-  interval = @intervals.get(at) else return false
-  if loads.carried.size != @offers.size { return false }
-  usable_room = range_list(0, @offers.size).sum(id => {
-    min(@bytes_shared_by(:offer(id), at, bought), @offers[id].capacity - loads.carried[id])
-  })
-
-  loads.upstream == @bytes_won_by(:upstream, at, bought)
-    and loads.unsure == bytes_in(interval.samples, block => @coverage.is_split(block, bought))
-    and loads.overflow == interval.total - loads.carried.sum() - loads.upstream - loads.unsure
-    and loads.movable == min(loads.unsure, usable_room)
-    and @is_steered_by(loads.moves, at, bought)
-    and loads.steered == loads.moves.sum(moved => moved.bytes)
-    and loads.is_overfull == @may_overfill(at, bought, loads.moves)
-    and every id, carried in loads.carried {
-      carried
-        == min(@offers[id].capacity, @bytes_won_by(:offer(id), at, bought))
-          + received(loads.moves, id)
-    }
-}
-
-pub fn Study.reroute(self, bought: Combination) -> List<Loads> {
-  // **In every interval, the traffic adds up exactly to what was measured.**
-  claim result.size == @intervals.size
-  claim every at, loads in result {
-    loads.parts().sum() == @intervals[at].samples.sum(sample => sample.bytes)
-  }
-
-  // **No offer carries more than its capacity,** or anything at all unless it's bought.
-  claim every loads in result {
-    loads.carried.size == @offers.size and every id, carried in loads.carried {
-      0 <= carried <= if bought.has(id) { @offers[id].capacity } else { 0 }
-    }
-  }
-
-  // **An offer carries the blocks in which it wins every address,** as far as they fit, and what's
-  // steered to it.
-  claim every at, loads in result { @is_shared_out(loads, at, bought) }
-
-  // **It carries nothing from a block that it only partly covers.**
-  claim every at, loads in result {
-    every id, carried in loads.carried {
-      carried <= bytes_in(@intervals[at].samples, block => @coverage.is_covered_by(block, id))
-    }
-  }
-
-  // **Only a named offer's overflow is steered,** and only into spare room.
-  claim every at, loads in result {
-    every id, offer in @offers {
-      spare = offer.capacity - @bytes_won_by(:offer(id), at, bought)
-      received(loads.moves, id) <= max(spare, 0)
-        and shed(loads.moves, id) <= if @steered.has(id) { max(-spare, 0) } else { 0 }
-    }
-  } by {
-    moves_fit_room(self, loads.moves, at, id, bought)
-    nothing_moves_unless_named(self, loads.moves, at, bought)
-  }
-
-  destinations = List.filled_by(@coverage.blocks.size, at => @coverage.destination(at, bought))
-  capacities = @offers.map(offer => offer.capacity)
-  pools = @pools(destinations, bought)
-  month = @intervals.map(interval => interval.reroute(destinations, capacities, pools))
-  prove every at, loads in month { @is_shared_out(loads, at, bought) } by {
-    samples = @intervals[at].samples
-    prove every id in 0..@offers.size {
-      sure_bytes(samples, destinations, id) == @bytes_won_by(:offer(id), at, bought)
-        and possible_bytes(samples, destinations, id) == @bytes_shared_by(:offer(id), at, bought)
-    } by {
-      sums_follow_routes(self, destinations, at, id, bought)
-    }
-
-    prove @room(at, bought) == range_list(0, capacities.size)
-      .map(id => capacities[id] - sure_bytes(samples, destinations, id))
-    prove every pool: Pool { pools.supply(samples, pool) == @supply(pool, at, bought) }
-    prove @is_steered_by(loads.moves, at, bought)
-    prove loads.is_overfull == @may_overfill(at, bought, loads.moves) by {
-      unbought_offers_get_nothing(self, at, bought)
-    }
-
-    sums_follow_routes(self, destinations, at, 0, bought)
-    prove loads.steered == loads.moves.sum(moved => moved.bytes)
-    prove every id, carried in loads.carried {
-      carried
-        == min(@offers[id].capacity, @bytes_won_by(:offer(id), at, bought))
-          + received(loads.moves, id)
-    }
-
-    prove loads.movable == min(loads.unsure, range_list(0, @offers.size).sum(id => {
-      min(@bytes_shared_by(:offer(id), at, bought), @offers[id].capacity - loads.carried[id])
-    }))
-  }
-
-  prove every at, loads in month {
-    every id, carried in loads.carried {
-      (bought.has(id) or carried == 0)
-        and carried <= bytes_in(@intervals[at].samples, block => @coverage.is_covered_by(block, id))
-    }
-  } by {
-    won_is_covered(self, at, id, bought)
-    received_is_covered(self, loads.moves, at, id, bought)
-  }
-
-  month
-}
-
-fn Study.pools(self, destinations: [Destination], bought: Combination) -> Pools {
-  proved require destinations.size == @coverage.blocks.size
-  proved require every at, destination in destinations {
-    @coverage.goes_to(at, destination, bought)
-  }
-
-  claim every block: Size, pool: Pool {
-    result.has(block, pool) == @is_in_pool(block, pool, bought)
-  }
-
-  if not @is_steering() { return Pools([]) }
-  Pools(List.filled_by(destinations.size, at => @pool(at, destinations[at], bought)))
-}
-
-// A block can be steered if it's surely a named offer's, and has a fallback.
-fn Study.pool(self, block: Size, destination: Destination, bought: Combination) -> Pool? {
-  proved require @coverage.goes_to(block, destination, bought)
-  claim every pool: Pool { (result == pool) == @is_in_pool(block, pool, bought) }
-
-  :sure(:offer(owner)) = destination else return none
-  if not @steered.has(owner) { return none }
-  fallbacks = @coverage.fallbacks(block, owner, bought)
-  if fallbacks.is_empty() { none } else { Pool { owner, fallbacks } }
 }
 
 // The positions of the intervals that are at or above the level that's billed with no offers.
