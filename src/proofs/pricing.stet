@@ -1,3 +1,4 @@
+// Why the estimates follow from the loads.
 part of study
 
 proof fn nothing_is_movable_without_offers(
