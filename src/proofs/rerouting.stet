@@ -1,6 +1,79 @@
 // Why the loads that are worked out follow the routes, and the rules of steering.
 part of study
 
+// `Interval.reroute` only sees each block's destination and pool, which stand for the routes.
+proof fn interval_is_shared_out(
+  study: Study,
+  at: Int,
+  bought: Combination,
+  destinations: [Destination],
+  capacities: [ByteCount],
+  pools: Pools,
+) {
+  require 0 <= at < study.intervals.size, capacities == study.offers.map(offer => offer.capacity)
+  require every block, destination in destinations {
+    study.coverage.goes_to(block, destination, bought)
+  }
+
+  require every block: Size, pool: Pool {
+    pools.has(block, pool) == study.is_in_pool(block, pool, bought)
+  }
+
+  require study.intervals[at].reroute(destinations, capacities, pools) returns _
+
+  spec loads = study.intervals[at].reroute(destinations, capacities, pools)
+  claim study.is_shared_out(loads, at, bought)
+
+  samples = study.intervals[at].samples
+  prove every id in 0..study.offers.size {
+    sure_bytes(samples, destinations, id) == study.bytes_won_by(:offer(id), at, bought)
+      and possible_bytes(samples, destinations, id) == study.bytes_shared_by(:offer(id), at, bought)
+  } by {
+    sums_follow_routes(study, destinations, at, id, bought)
+  }
+
+  prove study.room(at, bought) == range_list(0, capacities.size)
+    .map(id => capacities[id] - sure_bytes(samples, destinations, id))
+  prove every pool: Pool {
+    pools.supply(samples, pool) == study.supply(pool, at, bought)
+  }
+
+  prove study.is_steered_by(loads.moves, at, bought)
+  prove loads.is_overfull == study.may_overfill(at, bought, loads.moves) by {
+    unbought_offers_get_nothing(study, at, bought)
+  }
+
+  sums_follow_routes(study, destinations, at, 0, bought)
+  prove loads.steered == loads.moves.sum(moved => moved.bytes)
+  prove every id, carried in loads.carried {
+    carried
+      == min(study.offers[id].capacity, study.bytes_won_by(:offer(id), at, bought))
+        + received(loads.moves, id)
+  }
+
+  prove loads.movable == min(loads.unsure, range_list(0, study.offers.size).sum(id => {
+    min(
+      study.bytes_shared_by(:offer(id), at, bought),
+      study.offers[id].capacity - loads.carried[id],
+    )
+  }))
+}
+
+proof fn only_covered_is_carried(study: Study, month: [Loads], bought: Combination) {
+  require month.size == study.intervals.size
+  require every at, loads in month { study.is_shared_out(loads, at, bought) }
+  claim every at, loads in month {
+    every id, carried in loads.carried {
+      covered =
+        bytes_in(study.intervals[at].samples, block => study.coverage.is_covered_by(block, id))
+      (bought.has(id) or carried == 0) and carried <= covered
+    }
+  } by {
+    won_is_covered(study, at, id, bought)
+    received_is_covered(study, loads.moves, at, id, bought)
+  }
+}
+
 // Adding up by the blocks' destinations is the same as adding up by where their addresses go.
 proof fn sums_follow_routes(
   study: Study,

@@ -43,45 +43,10 @@ pub fn Study.reroute(self, bought: Combination) -> List<Loads> {
   pools = @pools(destinations, bought)
   month = @intervals.map(interval => interval.reroute(destinations, capacities, pools))
   prove every at, loads in month { @is_shared_out(loads, at, bought) } by {
-    samples = @intervals[at].samples
-    prove every id in 0..@offers.size {
-      sure_bytes(samples, destinations, id) == @bytes_won_by(:offer(id), at, bought)
-        and possible_bytes(samples, destinations, id) == @bytes_shared_by(:offer(id), at, bought)
-    } by {
-      sums_follow_routes(self, destinations, at, id, bought)
-    }
-
-    prove @room(at, bought) == range_list(0, capacities.size)
-      .map(id => capacities[id] - sure_bytes(samples, destinations, id))
-    prove every pool: Pool { pools.supply(samples, pool) == @supply(pool, at, bought) }
-    prove @is_steered_by(loads.moves, at, bought)
-    prove loads.is_overfull == @may_overfill(at, bought, loads.moves) by {
-      unbought_offers_get_nothing(self, at, bought)
-    }
-
-    sums_follow_routes(self, destinations, at, 0, bought)
-    prove loads.steered == loads.moves.sum(moved => moved.bytes)
-    prove every id, carried in loads.carried {
-      carried
-        == min(@offers[id].capacity, @bytes_won_by(:offer(id), at, bought))
-          + received(loads.moves, id)
-    }
-
-    prove loads.movable == min(loads.unsure, range_list(0, @offers.size).sum(id => {
-      min(@bytes_shared_by(:offer(id), at, bought), @offers[id].capacity - loads.carried[id])
-    }))
+    interval_is_shared_out(self, at, bought, destinations, capacities, pools)
   }
 
-  prove every at, loads in month {
-    every id, carried in loads.carried {
-      (bought.has(id) or carried == 0)
-        and carried <= bytes_in(@intervals[at].samples, block => @coverage.is_covered_by(block, id))
-    }
-  } by {
-    won_is_covered(self, at, id, bought)
-    received_is_covered(self, loads.moves, at, id, bought)
-  }
-
+  proof only_covered_is_carried(self, month, bought)
   month
 }
 
