@@ -71,12 +71,6 @@ pub fn Study.estimates(self, have: Combination = []) -> List<Estimate> {
     }
   }
 
-  claim if succeeds {
-    result.size == @combinations(have).size and every bought in @combinations(have) {
-      any estimate in result { estimate.bought == bought }
-    }
-  }
-
   // **Each combination that includes all the offers that I have gets one row, and no other does.**
   claim if succeeds {
     every bought: Combination {
