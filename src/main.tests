@@ -1,6 +1,66 @@
 // These tests run the real main, and the real Go code, on a simulated machine.
 import server/scenarios { CommandResult, run_command, start_command, write_file }
+import ./billing { Reais }
 import ./plain_study { Case }
+
+// The rows of the three files, without their headers.
+pub data Files { offers: List<Text>, routes: List<Text>, traffic: List<Text> }
+
+pub fn offer(name: Str, reais: Reais, mbps: Int) -> Text {
+  "{name},{reais.text().trim_suffix(".00")},{mbps}"
+}
+
+// `start` is a time on 2026-11-01, in UTC. In five minutes, 100 Mbps is 3750000000 bytes.
+pub fn row(start: Str, block: Str, mbps: Int, extra_bytes: Int = 0, seconds: Int = 300) -> Text {
+  "2026-11-01T{start}:00Z,{block},{mbps * 125_000 * seconds + extra_bytes}"
+}
+
+// Narrow's block is inside wide's, and wide has only half of the IPv6 block.
+pub const usual_files = Files {
+  offers: [offer("wide", reais: 30, mbps: 100), offer("narrow", reais: 20.50, mbps: 50)],
+  routes: ["wide,10.0.0.0/16", "narrow,10.0.1.0/24", "wide,2001:db8::/33"],
+  traffic: [
+    row("23:00", "10.0.0.0/24", mbps: 40),
+    row("23:00", "10.0.1.0/24", mbps: 80),
+    row("23:00", "2001:db8::/32", mbps: 10),
+    row("23:00", "192.0.2.0/24", mbps: 5),
+  ],
+}
+
+// Each file's name and text.
+pub fn Files.texts(self) -> List<(Text, Text)> {
+  [
+    ("offers", "name,monthly_price,capacity_mbps\n{as_lines(@offers)}"),
+    ("routes", "link,block\n{as_lines(@routes)}"),
+    ("traffic", "interval,block,bytes\n{as_lines(@traffic)}"),
+  ]
+}
+
+fn as_lines(rows: [Text]) -> Text { rows.map(line => "{line}\n").join("") }
+
+// The upstream's price is R$ 2 for each Mbps, unless the test gives another.
+pub fn Files.run(self, options: Str = "", price: Str = "2") -> CommandResult {
+  run_with(@texts(), "offers routes traffic --price {price} {options}")
+}
+
+pub fn run_with(texts: [(Text, Text)], arguments: Str) -> CommandResult {
+  var outcome = CommandResult {}
+  with_files(texts, () => { outcome = run_command(arguments) })
+  outcome
+}
+
+pub fn with_files(texts: [(Text, Text)], scene: fn()) {
+  scenarios.run(main, autostart: false, () => {
+    for (name, text) in texts { write_file(name, text) }
+    scene()
+  })
+}
+
+// The lines that a run printed, with one space between columns. It has to have succeeded.
+pub fn printed_lines(outcome: CommandResult) -> List<Text> {
+  expect outcome.exit_code == 0 and outcome.stderr == ""
+  outcome.stdout.lines().map(line => line.words().list().join(" "))
+}
 
 const offers = "name,monthly_price,capacity_mbps\nwide,30,100\nnarrow,20.50,50\n"
 const routes = "link,block\nwide,10.0.0.0/16\nnarrow,10.0.1.0/24\nwide,2001:db8::/33\n"
@@ -30,208 +90,6 @@ fn printed_by(arguments: Str) -> List<Text> {
   outcome = run_command(arguments)
   expect outcome.exit_code == 0 and outcome.stderr == ""
   outcome.stdout.lines().map(line => line.words().list().join(" "))
-}
-
-test "the report, as worked out by hand" with scenarios {
-  stdout = """
-    1 interval of 300 s, starting from 2026-11-01T23:00:00Z to 2026-11-01T23:00:00Z
-
-    Monthly cost in R$, cheapest first, with the upstream billed at percentile 95
-    offers       billed Mbps  upstream   fees   total  sure saving  at most  overfull
-    wide                35.0     70.00  30.00  100.00       170.00   170.00         1
-    wide+narrow         45.0     90.00  50.50  140.50       129.50   149.50         1
-    narrow              85.0    170.00  20.50  190.50        79.50    79.50         1
-    none               135.0    270.00   0.00  270.00         0.00     0.00         0
-    Overfull counts the intervals in which an offer may get more than its capacity. Routers drop the excess unless you steer it to the upstream.
-
-    Peak traffic in Mbps, averaged over the 1 busiest interval
-    offers        wide  narrow  upstream  overflow  unsure  total
-    wide         100.0     0.0       5.0      20.0    10.0  135.0
-    wide+narrow   40.0    50.0       5.0      30.0    10.0  135.0
-    narrow         0.0    50.0      55.0      30.0     0.0  135.0
-    none           0.0     0.0     135.0       0.0     0.0  135.0
-
-    Unsure blocks, which at least one combination splits between links
-    block          may go to       peak Mbps  own peak Mbps
-    2001:db8::/32  wide, upstream       10.0           10.0
-
-    """
-
-  with_tool(() => { expect run_command(usual) == CommandResult { stdout } })
-}
-
-test "peak traffic is the average of the intervals at or above the billed level" with scenarios {
-  // The totals are 100, 10, 60, 31 and 60 Mbps, so the median is 60, and three intervals are busy.
-  var rows = "interval,block,bytes\n"
-  for hour, (sure, unsure) in [(90, 10), (4, 6), (40, 20), (1, 30), (55, 5)] {
-    rows.add("2026-11-01T0{hour}:00:00Z,10.0.0.0/24,{sure * 450_000_000}\n")
-    rows.add("2026-11-01T0{hour}:00:00Z,2001:db8::/32,{unsure * 450_000_000}\n")
-  }
-
-  with_tool(() => {
-    write_file("traffic", rows)
-    lines = printed_by("{usual} --percentile 50 --interval-seconds 3600")
-    expect lines[4] == "wide 10.0 20.00 30.00 50.00 70.00 90.00 0"
-    expect lines[9] == "Peak traffic in Mbps, averaged over the 3 busiest intervals"
-    expect lines[11] == "wide 61.7 0.0 0.0 0.0 11.7 73.3"
-    expect lines[18] == "2001:db8::/32 wide, upstream 11.7 10.0"
-  })
-}
-
-test "a link that's too small in a quiet interval is overfull" with scenarios {
-  rows = """
-    interval,block,bytes
-    2026-11-01T03:00:00Z,10.1.0.0/16,15000000000
-    2026-11-01T03:05:00Z,10.1.0.0/16,3000000000
-    2026-11-01T03:05:00Z,192.0.2.0/24,18750000000
-    """
-
-  stdout = """
-    2 intervals of 300 s, starting from 2026-11-01T03:00:00Z to 2026-11-01T03:05:00Z
-
-    Monthly cost in R$, cheapest first, with the upstream billed at percentile 95
-    offers  billed Mbps  upstream   fees    total  sure saving  at most  overfull
-    cloud         500.0   1000.00  50.00  1050.00       110.00   110.00         1
-    none          580.0   1160.00   0.00  1160.00         0.00     0.00         0
-    Overfull counts the intervals in which an offer may get more than its capacity. Routers drop the excess unless you steer it to the upstream.
-
-    Peak traffic in Mbps, averaged over the 1 busiest interval
-    offers  cloud  upstream  overflow  unsure  total
-    cloud    80.0     500.0       0.0     0.0  580.0
-    none      0.0     580.0       0.0     0.0  580.0
-
-    Every measured block can be assigned confidently.
-
-    """
-
-  with_tool(() => {
-    write_file("offers", "name,monthly_price,capacity_mbps\ncloud,50,100\n")
-    write_file("routes", "link,block\ncloud,10.0.0.0/8\n")
-    write_file("traffic", rows)
-    expect run_command(usual) == CommandResult { stdout }
-  })
-}
-
-test "an exactly full link isn't overfull, but one with a byte more is" with scenarios {
-  rows = """
-    interval,block,bytes
-    2026-11-01T03:00:00Z,10.1.0.0/16,3750000000
-    2026-11-01T03:00:00Z,10.2.0.0/16,3750000001
-    2026-11-01T03:00:00Z,192.0.2.0/24,11250000000
-    2026-11-01T03:05:00Z,10.1.0.0/16,3750000000
-    2026-11-01T03:05:00Z,10.2.0.0/16,3750000000
-    2026-11-01T03:05:00Z,192.0.2.0/24,11250000000
-    """
-
-  stdout = """
-    2 intervals of 300 s, starting from 2026-11-01T03:00:00Z to 2026-11-01T03:05:00Z
-
-    Monthly cost in R$, cheapest first, with the upstream billed at percentile 95
-    offers    billed Mbps  upstream    fees    total  sure saving  at most  overfull
-    ix+video        300.0    600.00  110.00   710.00       290.00   290.00         1
-    ix              400.0    800.00   50.00   850.00       150.00   150.00         0
-    video           400.0    800.00   60.00   860.00       140.00   140.00         1
-    none            500.0   1000.00    0.00  1000.00         0.00     0.00         0
-    Overfull counts the intervals in which an offer may get more than its capacity. Routers drop the excess unless you steer it to the upstream.
-
-    Peak traffic in Mbps, averaged over the 1 busiest interval
-    offers       ix  video  upstream  overflow  unsure  total
-    ix+video  100.0  100.0     300.0       0.0     0.0  500.0
-    ix        100.0    0.0     400.0       0.0     0.0  500.0
-    video       0.0  100.0     400.0       0.0     0.0  500.0
-    none        0.0    0.0     500.0       0.0     0.0  500.0
-
-    Every measured block can be assigned confidently.
-
-    """
-
-  with_tool(() => {
-    write_file("offers", "name,monthly_price,capacity_mbps\nix,50,100\nvideo,60,100\n")
-    write_file("routes", "link,block\nix,10.1.0.0/16\nvideo,10.2.0.0/16\n")
-    write_file("traffic", rows)
-    expect run_command(usual) == CommandResult { stdout }
-  })
-}
-
-test "an interval counts once, however many offers are overfull in it" with scenarios {
-  rows = """
-    interval,block,bytes
-    2026-11-01T03:00:00Z,10.1.0.0/16,5625000000
-    2026-11-01T03:00:00Z,10.2.0.0/16,5625000000
-    2026-11-01T03:05:00Z,10.1.0.0/16,5625000000
-    2026-11-01T03:05:00Z,10.2.0.0/16,375000000
-    2026-11-01T03:10:00Z,10.1.0.0/16,375000000
-    2026-11-01T03:10:00Z,10.2.0.0/16,5625000000
-    2026-11-01T03:15:00Z,10.1.0.0/16,375000000
-    2026-11-01T03:15:00Z,10.2.0.0/16,375000000
-    """
-
-  stdout = """
-    4 intervals of 300 s, starting from 2026-11-01T03:00:00Z to 2026-11-01T03:15:00Z
-
-    Monthly cost in R$, cheapest first, with the upstream billed at percentile 95
-    offers    billed Mbps  upstream    fees   total  sure saving  at most  overfull
-    ix+video        100.0    200.00  110.00  310.00       290.00   290.00         3
-    ix              200.0    400.00   50.00  450.00       150.00   150.00         2
-    video           200.0    400.00   60.00  460.00       140.00   140.00         2
-    none            300.0    600.00    0.00  600.00         0.00     0.00         0
-    Overfull counts the intervals in which an offer may get more than its capacity. Routers drop the excess unless you steer it to the upstream.
-
-    Peak traffic in Mbps, averaged over the 1 busiest interval
-    offers       ix  video  upstream  overflow  unsure  total
-    ix+video  100.0  100.0       0.0     100.0     0.0  300.0
-    ix        100.0    0.0     150.0      50.0     0.0  300.0
-    video       0.0  100.0     150.0      50.0     0.0  300.0
-    none        0.0    0.0     300.0       0.0     0.0  300.0
-
-    Every measured block can be assigned confidently.
-
-    """
-
-  with_tool(() => {
-    write_file("offers", "name,monthly_price,capacity_mbps\nix,50,100\nvideo,60,100\n")
-    write_file("routes", "link,block\nix,10.1.0.0/16\nvideo,10.2.0.0/16\n")
-    write_file("traffic", rows)
-    expect run_command(usual) == CommandResult { stdout }
-  })
-}
-
-test "unsure traffic can make an offer overfull" with scenarios {
-  rows = """
-    interval,block,bytes
-    2026-11-01T03:00:00Z,2001:db8::/48,2625000000
-    2026-11-01T03:00:00Z,2001:db8::/32,1500000000
-    2026-11-01T03:05:00Z,2001:db8::/48,2625000000
-    2026-11-01T03:05:00Z,2001:db8::/32,1125000000
-    """
-
-  stdout = """
-    2 intervals of 300 s, starting from 2026-11-01T03:00:00Z to 2026-11-01T03:05:00Z
-    Warning: traffic rows overlap in 2 intervals, and are added up. See 2001:db8::/32 at 2026-11-01T03:00:00Z.
-
-    Monthly cost in R$, cheapest first, with the upstream billed at percentile 95
-    offers  billed Mbps  upstream   fees   total  sure saving  at most  overfull
-    ix             40.0     80.00  50.00  130.00        90.00   150.00         1
-    none          110.0    220.00   0.00  220.00         0.00     0.00         0
-    Overfull counts the intervals in which an offer may get more than its capacity. Routers drop the excess unless you steer it to the upstream.
-
-    Peak traffic in Mbps, averaged over the 1 busiest interval
-    offers    ix  upstream  overflow  unsure  total
-    ix      70.0       0.0       0.0    40.0  110.0
-    none     0.0     110.0       0.0     0.0  110.0
-
-    Unsure blocks, which at least one combination splits between links
-    block          may go to     peak Mbps  own peak Mbps
-    2001:db8::/32  ix, upstream       40.0           40.0
-
-    """
-
-  with_tool(() => {
-    write_file("offers", "name,monthly_price,capacity_mbps\nix,50,100\n")
-    write_file("routes", "link,block\nix,2001:db8::/33\n")
-    write_file("traffic", rows)
-    expect run_command(usual) == CommandResult { stdout }
-  })
 }
 
 test "a block that two offers cover between them is unsure, and may fit in either" with scenarios {
@@ -322,55 +180,6 @@ test "every row of any traffic file reaches the ledger" (drawn: Case) with scena
     stderr = case.warnings().map(line => "{line}\n").join("")
     expect run_command("{case.arguments()} --ledger")
       == CommandResult { stdout: case.ledger(), stderr }
-  })
-}
-
-test "no offer pays off below the commit" with scenarios {
-  with_tool(() => {
-    lines = printed_by("{usual} --commit 200")
-    expect lines[4] == "none 200.0 400.00 0.00 400.00 0.00 0.00 0"
-    expect lines[5] == "narrow 200.0 400.00 20.50 420.50 -20.50 -20.50 1"
-  })
-}
-
-test "the billed rate is the commit if that's more, and the peak is still the traffic's"
-    with scenarios {
-  rows = """
-    interval,block,bytes
-    2026-11-01T03:00:00Z,10.1.0.0/16,8062500000
-    2026-11-01T03:00:00Z,192.0.2.0/24,3187500000
-    """
-
-  stdout = """
-    1 interval of 300 s, starting from 2026-11-01T03:00:00Z to 2026-11-01T03:00:00Z
-
-    Monthly cost in R$, cheapest first, with the upstream billed at percentile 95
-    offers  billed Mbps  upstream   fees   total  sure saving  at most  overfull
-    ix            200.0    400.00  50.00  450.00       150.00   150.00         0
-    none          300.0    600.00   0.00  600.00         0.00     0.00         0
-
-    Peak traffic in Mbps, averaged over the 1 busiest interval
-    offers     ix  upstream  overflow  unsure  total
-    ix      215.0      85.0       0.0     0.0  300.0
-    none      0.0     300.0       0.0     0.0  300.0
-
-    Every measured block can be assigned confidently.
-
-    """
-
-  with_tool(() => {
-    write_file("offers", "name,monthly_price,capacity_mbps\nix,50,1000\n")
-    write_file("routes", "link,block\nix,10.0.0.0/8\n")
-    write_file("traffic", rows)
-    expect run_command("{usual} --commit 200") == CommandResult { stdout }
-  })
-}
-
-test "the largest commit is shown exactly" with scenarios {
-  most = Int.max_value()
-  with_tool(() => {
-    lines = printed_by("offers routes traffic --price 0 --commit {most} --interval-seconds 2678400")
-    expect lines[4] == "none {most}.0 0.00 0.00 0.00 0.00 0.00 0"
   })
 }
 
