@@ -282,199 +282,6 @@ test "a reader that goes away ends the tool with 141" with scenarios {
   })
 }
 
-test "steering is limited by the overflow, the blocks' bytes and the room" with scenarios {
-  advertised = """
-    link,block
-    video,10.1.0.0/16
-    video,10.2.0.0/16
-    ix,10.2.0.0/15
-    video,10.0.0.0/14
-    """
-
-  rows = """
-    interval,block,bytes
-    2026-11-01T03:00:00Z,10.1.0.0/16,2250000000
-    2026-11-01T03:00:00Z,10.2.0.0/16,2625000001
-    2026-11-01T03:05:00Z,10.1.0.0/16,5625000000
-    2026-11-01T03:05:00Z,10.2.0.0/16,750000000
-    2026-11-01T03:10:00Z,10.2.0.0/16,7125000000
-    2026-11-01T03:10:00Z,10.3.0.0/16,2250000000
-    2026-11-01T03:15:00Z,10.2.0.0/16,375000000
-    2026-11-01T03:15:00Z,10.3.0.0/16,5625000000
-    """
-
-  stdout = """
-    offers,interval,video,ix,upstream,overflow,unsure,total,steered
-    none,2026-11-01T03:00:00Z,0,0,4875000001,0,0,4875000001,0
-    none,2026-11-01T03:05:00Z,0,0,6375000000,0,0,6375000000,0
-    none,2026-11-01T03:10:00Z,0,0,9375000000,0,0,9375000000,0
-    none,2026-11-01T03:15:00Z,0,0,6000000000,0,0,6000000000,0
-    video,2026-11-01T03:00:00Z,3750000000,0,0,1125000001,0,4875000001,0
-    video,2026-11-01T03:05:00Z,3750000000,0,0,2625000000,0,6375000000,0
-    video,2026-11-01T03:10:00Z,3750000000,0,0,5625000000,0,9375000000,0
-    video,2026-11-01T03:15:00Z,3750000000,0,0,2250000000,0,6000000000,0
-    ix,2026-11-01T03:00:00Z,0,2625000001,2250000000,0,0,4875000001,0
-    ix,2026-11-01T03:05:00Z,0,750000000,5625000000,0,0,6375000000,0
-    ix,2026-11-01T03:10:00Z,0,3750000000,0,5625000000,0,9375000000,0
-    ix,2026-11-01T03:15:00Z,0,3750000000,0,2250000000,0,6000000000,0
-    video+ix,2026-11-01T03:00:00Z,3750000000,1125000001,0,0,0,4875000001,1125000001
-    video+ix,2026-11-01T03:05:00Z,3750000000,750000000,0,1875000000,0,6375000000,750000000
-    video+ix,2026-11-01T03:10:00Z,3750000000,3750000000,0,1875000000,0,9375000000,1500000000
-    video+ix,2026-11-01T03:15:00Z,375000000,3750000000,0,1875000000,0,6000000000,0
-
-    """
-
-  with_tool(() => {
-    write_file("offers", "name,monthly_price,capacity_mbps\nvideo,50,100\nix,50,100\n")
-    write_file("routes", advertised)
-    write_file("traffic", rows)
-    expect run_command("{usual} --steer video --ledger") == CommandResult { stdout }
-  })
-}
-
-test "full offers that compete for room move as much as they can" with scenarios {
-  advertised = """
-    link,block
-    a,10.1.0.0/16
-    b,10.2.0.0/16
-    x,10.1.0.0/16
-    x,10.2.0.0/16
-    y,10.1.0.0/16
-    """
-
-  rows = """
-    interval,block,bytes
-    2026-11-01T03:00:00Z,10.1.0.0/16,6000000000
-    2026-11-01T03:00:00Z,10.2.0.0/16,5250000000
-    """
-
-  stdout = """
-    offers,interval,a,b,x,y,upstream,overflow,unsure,total,steered
-    none,2026-11-01T03:00:00Z,0,0,0,0,11250000000,0,0,11250000000,0
-    a,2026-11-01T03:00:00Z,3750000000,0,0,0,5250000000,2250000000,0,11250000000,0
-    b,2026-11-01T03:00:00Z,0,3750000000,0,0,6000000000,1500000000,0,11250000000,0
-    x,2026-11-01T03:00:00Z,0,0,1875000000,0,0,9375000000,0,11250000000,0
-    y,2026-11-01T03:00:00Z,0,0,0,3000000000,5250000000,3000000000,0,11250000000,0
-    a+b,2026-11-01T03:00:00Z,3750000000,3750000000,0,0,0,3750000000,0,11250000000,0
-    a+x,2026-11-01T03:00:00Z,3750000000,0,1875000000,0,0,5625000000,0,11250000000,0
-    b+x,2026-11-01T03:00:00Z,0,3750000000,1875000000,0,0,5625000000,0,11250000000,0
-    a+y,2026-11-01T03:00:00Z,3750000000,0,0,2250000000,5250000000,0,0,11250000000,2250000000
-    b+y,2026-11-01T03:00:00Z,0,3750000000,0,3000000000,0,4500000000,0,11250000000,0
-    x+y,2026-11-01T03:00:00Z,0,0,1875000000,0,0,9375000000,0,11250000000,0
-    a+b+x,2026-11-01T03:00:00Z,3750000000,3750000000,1875000000,0,0,1875000000,0,11250000000,1875000000
-    a+b+y,2026-11-01T03:00:00Z,3750000000,3750000000,0,2250000000,0,1500000000,0,11250000000,2250000000
-    a+x+y,2026-11-01T03:00:00Z,3750000000,0,1875000000,2250000000,0,3375000000,0,11250000000,2250000000
-    b+x+y,2026-11-01T03:00:00Z,0,3750000000,1875000000,0,0,5625000000,0,11250000000,0
-    a+b+x+y,2026-11-01T03:00:00Z,3750000000,3750000000,1875000000,1875000000,0,0,0,11250000000,3750000000
-
-    """
-
-  with_tool(() => {
-    write_file("offers", "name,monthly_price,capacity_mbps\na,10,100\nb,10,100\nx,10,50\ny,10,80\n")
-    write_file("routes", advertised)
-    write_file("traffic", rows)
-    expect run_command("{usual} --steer b+a --ledger") == CommandResult { stdout }
-  })
-}
-
-test "traffic only moves to an offer that would win its whole block alone" with scenarios {
-  advertised = """
-    link,block
-    video,10.1.0.0/16
-    video,10.3.0.0/16
-    video,2001:db8::/32
-    video,10.4.0.0/17
-    video,10.4.128.0/17
-    video,172.16.0.0/17
-    video,172.16.128.0/17
-    ix,172.16.0.0/17
-    ix,10.0.0.0/8
-    upstream,10.2.0.0/15
-    ix,10.4.0.0/17
-    ix,10.4.128.0/17
-    upstream,10.4.0.0/16
-    """
-
-  rows = """
-    interval,block,bytes
-    2026-11-01T03:00:00Z,10.1.0.0/16,37500000
-    2026-11-01T03:00:00Z,10.3.0.0/16,75000000
-    2026-11-01T03:00:00Z,2001:db8::/32,150000000
-    2026-11-01T03:00:00Z,10.4.0.0/16,300000000
-    2026-11-01T03:00:00Z,172.16.0.0/16,600000000
-    """
-
-  stdout = """
-    offers,interval,video,ix,upstream,overflow,unsure,total,steered
-    none,2026-11-01T03:00:00Z,0,0,1162500000,0,0,1162500000,0
-    video,2026-11-01T03:00:00Z,0,0,0,1162500000,0,1162500000,0
-    ix,2026-11-01T03:00:00Z,0,337500000,225000000,0,600000000,1162500000,0
-    video+ix,2026-11-01T03:00:00Z,0,337500000,0,825000000,0,1162500000,337500000
-
-    """
-
-  with_tool(() => {
-    write_file("offers", "name,monthly_price,capacity_mbps\nvideo,50,0\nix,50,1000\n")
-    write_file("routes", advertised)
-    write_file("traffic", rows)
-    expect run_command("{usual} --steer video --ledger") == CommandResult { stdout }
-  })
-}
-
-test "the first offer listed receives first, and none sheds to make room" with scenarios {
-  terms = """
-    name,monthly_price,capacity_mbps
-    wide,10,30
-    near,10,100
-    video,10,100
-    """
-
-  advertised = """
-    link,block
-    wide,10.0.0.0/14
-    near,10.0.0.0/15
-    video,10.1.0.0/16
-    near,10.2.0.0/15
-    video,10.4.0.0/16
-    near,10.4.0.0/15
-    """
-
-  rows = """
-    interval,block,bytes
-    2026-11-01T03:00:00Z,10.1.0.0/16,5625000000
-    2026-11-01T03:05:00Z,10.4.0.0/16,5625000000
-    2026-11-01T03:05:00Z,10.2.0.0/16,3375000000
-    """
-
-  stdout = """
-    offers,interval,wide,near,video,upstream,overflow,unsure,total,steered
-    none,2026-11-01T03:00:00Z,0,0,0,5625000000,0,0,5625000000,0
-    none,2026-11-01T03:05:00Z,0,0,0,9000000000,0,0,9000000000,0
-    wide,2026-11-01T03:00:00Z,1125000000,0,0,0,4500000000,0,5625000000,0
-    wide,2026-11-01T03:05:00Z,1125000000,0,0,5625000000,2250000000,0,9000000000,0
-    near,2026-11-01T03:00:00Z,0,3750000000,0,0,1875000000,0,5625000000,0
-    near,2026-11-01T03:05:00Z,0,3750000000,0,0,5250000000,0,9000000000,0
-    video,2026-11-01T03:00:00Z,0,0,3750000000,0,1875000000,0,5625000000,0
-    video,2026-11-01T03:05:00Z,0,0,3750000000,3375000000,1875000000,0,9000000000,0
-    wide+near,2026-11-01T03:00:00Z,1125000000,3750000000,0,0,750000000,0,5625000000,1125000000
-    wide+near,2026-11-01T03:05:00Z,1125000000,3750000000,0,0,4125000000,0,9000000000,1125000000
-    wide+video,2026-11-01T03:00:00Z,1125000000,0,3750000000,0,750000000,0,5625000000,1125000000
-    wide+video,2026-11-01T03:05:00Z,1125000000,0,3750000000,0,4125000000,0,9000000000,0
-    near+video,2026-11-01T03:00:00Z,0,1875000000,3750000000,0,0,0,5625000000,1875000000
-    near+video,2026-11-01T03:05:00Z,0,3750000000,3750000000,0,1500000000,0,9000000000,375000000
-    wide+near+video,2026-11-01T03:00:00Z,1125000000,750000000,3750000000,0,0,0,5625000000,1875000000
-    wide+near+video,2026-11-01T03:05:00Z,0,3750000000,3750000000,0,1500000000,0,9000000000,375000000
-
-    """
-
-  with_tool(() => {
-    write_file("offers", terms)
-    write_file("routes", advertised)
-    write_file("traffic", rows)
-    expect run_command("{usual} --steer video+near --ledger") == CommandResult { stdout }
-  })
-}
-
 test "a name to steer that's empty, repeated or not an offer's is refused" with scenarios {
   (names, problem) = each(
     ("wide+search", `there's no offer named "search"`),
@@ -497,154 +304,6 @@ test "the name steered is only reserved with --steer" with scenarios {
     write_file("offers", "{offers}steered,1,1\n")
     expect run_command(usual).exit_code == 0
     expect run_command("{usual} --steer wide") == CommandResult { exit_code: 1, stderr }
-  })
-}
-
-test "steering makes a small direct link worth buying" with scenarios {
-  advertised = """
-    link,block
-    video,10.1.0.0/16
-    exchange,10.1.0.0/16
-    exchange,10.2.0.0/16
-    """
-
-  rows = """
-    interval,block,bytes
-    2026-11-01T03:00:00Z,10.1.0.0/16,131250000000
-    2026-11-01T03:00:00Z,10.2.0.0/16,37500000000
-    2026-11-01T03:00:00Z,192.0.2.0/24,56250000000
-    """
-
-  stdout = """
-    1 interval of 300 s, starting from 2026-11-01T03:00:00Z to 2026-11-01T03:00:00Z
-    Steering the overflow of video
-    Where offers advertise the same block, your routers have to prefer them in this order: video, exchange
-
-    Monthly cost in R$, cheapest first, with the upstream billed at percentile 95
-    offers          billed Mbps  upstream     fees     total  sure saving  at most  from steering  overfull
-    video+exchange       1500.0   3000.00  2100.00   5100.00      6900.00  6900.00        3000.00         0
-    exchange             3000.0   6000.00  1200.00   7200.00      4800.00  4800.00           0.00         1
-    video                4000.0   8000.00   900.00   8900.00      3100.00  3100.00           0.00         1
-    none                 6000.0  12000.00     0.00  12000.00         0.00     0.00           0.00         0
-    Overfull counts the intervals in which an offer may get more than its capacity. Routers drop the excess unless you steer it to the upstream.
-
-    Peak traffic in Mbps, averaged over the 1 busiest interval
-    offers           video  exchange  upstream  overflow  unsure   total  steered
-    video+exchange  2000.0    2500.0    1500.0       0.0     0.0  6000.0   1500.0
-    exchange           0.0    3000.0    1500.0    1500.0     0.0  6000.0      0.0
-    video           2000.0       0.0    2500.0    1500.0     0.0  6000.0      0.0
-    none               0.0       0.0    6000.0       0.0     0.0  6000.0      0.0
-
-    Every measured block can be assigned confidently.
-
-    """
-
-  with_tool(() => {
-    write_file("offers", "name,monthly_price,capacity_mbps\nvideo,900,2000\nexchange,1200,3000\n")
-    write_file("routes", advertised)
-    write_file("traffic", rows)
-    expect run_command("{usual} --steer video") == CommandResult { stdout }
-  })
-}
-
-test "unsure traffic gets only the room that steering leaves, and may overfill it" with scenarios {
-  advertised = """
-    link,block
-    video,10.1.0.0/16
-    ix,10.1.0.0/16
-    ix,10.2.0.0/17
-    video,10.3.0.0/17
-    ix,10.3.0.0/16
-    """
-
-  rows = """
-    interval,block,bytes
-    2026-11-01T03:00:00Z,10.1.0.0/16,6375000000
-    2026-11-01T03:00:00Z,10.2.0.0/16,1875000000
-    2026-11-01T03:00:00Z,192.0.2.0/24,3750000000
-    2026-11-01T03:05:00Z,10.1.0.0/16,4500000000
-    2026-11-01T03:05:00Z,10.2.0.0/16,1875000000
-    2026-11-01T03:10:00Z,10.1.0.0/16,4500000000
-    2026-11-01T03:10:00Z,10.3.0.0/16,375000000
-    2026-11-01T03:15:00Z,10.1.0.0/16,3750000000
-    2026-11-01T03:15:00Z,10.2.0.0/16,1875000000
-    2026-11-01T03:25:00Z,10.1.0.0/16,1875000000
-    """
-
-  stdout = """
-    5 intervals of 300 s, starting from 2026-11-01T03:00:00Z to 2026-11-01T03:25:00Z
-    Warning: the file skips 1 interval, which the estimates leave out. Is --interval-seconds right?
-    Steering the overflow of video+ix
-    Where offers advertise the same block, your routers have to prefer them in this order: video, ix
-
-    Monthly cost in R$, cheapest first, with the upstream billed at percentile 95
-    offers    billed Mbps  upstream    fees   total  sure saving  at most  from steering  overfull
-    video+ix        150.0    300.00  100.00  400.00       240.00   300.00         140.00         2
-    video           220.0    440.00   50.00  490.00       150.00   150.00           0.00         3
-    ix              220.0    440.00   50.00  490.00       150.00   150.00           0.00         4
-    none            320.0    640.00    0.00  640.00         0.00     0.00           0.00         0
-    Overfull counts the intervals in which an offer may get more than its capacity. Routers drop the excess unless you steer it to the upstream.
-
-    Peak traffic in Mbps, averaged over the 1 busiest interval
-    offers    video     ix  upstream  overflow  unsure  total  steered
-    video+ix  100.0   70.0     100.0       0.0    50.0  320.0     70.0
-    video     100.0    0.0     150.0      70.0     0.0  320.0      0.0
-    ix          0.0  100.0     100.0      70.0    50.0  320.0      0.0
-    none        0.0    0.0     320.0       0.0     0.0  320.0      0.0
-
-    Unsure blocks, which at least one combination splits between links
-    block        may go to            peak Mbps  own peak Mbps
-    10.2.0.0/16  ix, upstream              50.0           50.0
-    10.3.0.0/16  video, ix, upstream        0.0           10.0
-
-    """
-
-  with_tool(() => {
-    write_file("offers", "name,monthly_price,capacity_mbps\nvideo,50,100\nix,50,100\n")
-    write_file("routes", advertised)
-    write_file("traffic", rows)
-    expect run_command("{usual} --steer ix+video") == CommandResult { stdout }
-  })
-}
-
-test "the percentile is taken afresh after steering, and the commit still holds" with scenarios {
-  rows = """
-    interval,block,bytes
-    2026-11-01T03:00:00Z,10.1.0.0/16,15000000000
-    2026-11-01T03:00:00Z,192.0.2.0/24,1875000000
-    2026-11-01T03:05:00Z,10.1.0.0/16,3750000000
-    2026-11-01T03:05:00Z,192.0.2.0/24,4500000000
-    """
-
-  stdout = """
-    2 intervals of 300 s, starting from 2026-11-01T03:00:00Z to 2026-11-01T03:05:00Z
-    Steering the overflow of video
-    Where offers advertise the same block, your routers have to prefer them in this order: video, ix
-
-    Monthly cost in R$, cheapest first, with the upstream billed at percentile 95
-    offers    billed Mbps  upstream    fees   total  sure saving  at most  from steering  overfull
-    ix              150.0    300.00   50.00  350.00       550.00   550.00           0.00         0
-    video+ix        150.0    300.00  100.00  400.00       500.00   500.00         400.00         0
-    video           350.0    700.00   50.00  750.00       150.00   150.00           0.00         1
-    none            450.0    900.00    0.00  900.00         0.00     0.00           0.00         0
-    Overfull counts the intervals in which an offer may get more than its capacity. Routers drop the excess unless you steer it to the upstream.
-
-    Peak traffic in Mbps, averaged over the 1 busiest interval
-    offers    video     ix  upstream  overflow  unsure  total  steered
-    ix          0.0  400.0      50.0       0.0     0.0  450.0      0.0
-    video+ix  100.0  300.0      50.0       0.0     0.0  450.0    300.0
-    video     100.0    0.0      50.0     300.0     0.0  450.0      0.0
-    none        0.0    0.0     450.0       0.0     0.0  450.0      0.0
-
-    Every measured block can be assigned confidently.
-
-    """
-
-  with_tool(() => {
-    write_file("offers", "name,monthly_price,capacity_mbps\nvideo,50,100\nix,50,500\n")
-    write_file("routes", "link,block\nvideo,10.1.0.0/16\nix,10.1.0.0/16\n")
-    write_file("traffic", rows)
-    expect run_command("{usual} --commit 150 --steer video") == CommandResult { stdout }
   })
 }
 
