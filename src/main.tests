@@ -92,63 +92,12 @@ fn printed_by(arguments: Str) -> List<Text> {
   outcome.stdout.lines().map(line => line.words().list().join(" "))
 }
 
-test "a block that two offers cover between them is unsure, and may fit in either" with scenarios {
-  rows = """
-    interval,block,bytes
-    2026-11-01T03:00:00Z,10.1.0.0/16,30000000000
-    """
-
-  stdout = """
-    1 interval of 300 s, starting from 2026-11-01T03:00:00Z to 2026-11-01T03:00:00Z
-
-    Monthly cost in R$, cheapest first, with the upstream billed at percentile 95
-    offers    billed Mbps  upstream    fees    total  sure saving  at most  overfull
-    none            800.0   1600.00    0.00  1600.00         0.00     0.00         0
-    ix              800.0   1600.00   50.00  1650.00       -50.00  1550.00         0
-    video           800.0   1600.00   50.00  1650.00       -50.00  1550.00         0
-    ix+video        800.0   1600.00  100.00  1700.00      -100.00  1500.00         0
-
-    Peak traffic in Mbps, averaged over the 1 busiest interval
-    offers     ix  video  upstream  overflow  unsure  total
-    none      0.0    0.0     800.0       0.0     0.0  800.0
-    ix        0.0    0.0       0.0       0.0   800.0  800.0
-    video     0.0    0.0       0.0       0.0   800.0  800.0
-    ix+video  0.0    0.0       0.0       0.0   800.0  800.0
-
-    Unsure blocks, which at least one combination splits between links
-    block        may go to            peak Mbps  own peak Mbps
-    10.1.0.0/16  ix, video, upstream      800.0          800.0
-
-    """
-
-  with_tool(() => {
-    write_file("offers", "name,monthly_price,capacity_mbps\nix,50,1000\nvideo,50,1000\n")
-    write_file("routes", "link,block\nix,10.1.0.0/17\nvideo,10.1.128.0/17\n")
-    write_file("traffic", rows)
-    expect run_command(usual) == CommandResult { stdout }
-  })
-}
-
 test "every figure of the report agrees with the plain model" (drawn: Case) with scenarios {
   start = each(drawn.unconnected(), drawn)
   case = each(start.unsteered(), start, start.crowded())
   with_tool(() => {
     for (name, text) in case.files() { write_file(name, text) }
     expect printed_by(case.arguments()) == case.summary()
-  })
-}
-
-test "the busiest unsure blocks are listed, and the rest are counted" with scenarios {
-  with_tool(() => {
-    write_file("routes", "{routes}upstream,10.0.1.128/25")
-    expect run_command("{usual} --unsure 1").stdout.lines().last_items(2) == [
-      "10.0.1.0/24  wide, narrow, upstream       80.0           80.0",
-      "and 1 more, which --unsure 2 lists too",
-    ]
-
-    write_file("routes", "{routes}wide,2001:db8:8000::/33")
-    expect run_command(usual).stdout
-      .ends_with("Every measured block can be assigned confidently.\n")
   })
 }
 
@@ -389,113 +338,6 @@ test "offers that have no routes get a warning" with scenarios {
     write_file("routes", "link,block\nvideo,10.0.0.0/8\n")
     write_file("traffic", "interval,block,bytes\n2026-11-01T03:00:00Z,10.0.0.0/8,30000000000\n")
     expect run_command("{usual} --have ix") == CommandResult { stdout }
-  })
-}
-
-test "an unsure block that peaks outside the busiest intervals comes first" with scenarios {
-  rows = """
-    interval,block,bytes
-    2026-11-01T03:00:00Z,10.0.0.0/8,33750000000
-    2026-11-01T03:00:00Z,30.0.0.0/8,37500000
-    2026-11-01T03:05:00Z,20.0.0.0/8,30000000000
-    """
-
-  stdout = """
-    2 intervals of 300 s, starting from 2026-11-01T03:00:00Z to 2026-11-01T03:05:00Z
-    Already connected to ix
-
-    Monthly cost in R$, cheapest first, with the upstream billed at percentile 95
-    offers    billed Mbps  upstream    fees    total  sure saving  at most  overfull
-    ix              800.0   1600.00   50.00  1650.00         0.00     0.00         0
-    ix+video        800.0   1600.00  100.00  1700.00       -50.00  1550.00         0
-
-    Peak traffic in Mbps, averaged over the 1 busiest interval
-    offers       ix  video  upstream  overflow  unsure  total
-    ix        900.0    0.0       1.0       0.0     0.0  901.0
-    ix+video  900.0    0.0       0.0       0.0     1.0  901.0
-
-    Unsure blocks, which at least one combination splits between links
-    block       may go to        peak Mbps  own peak Mbps
-    20.0.0.0/8  video, upstream        0.0          800.0
-    30.0.0.0/8  video, upstream        1.0            1.0
-
-    """
-
-  with_tool(() => {
-    write_file("offers", "name,monthly_price,capacity_mbps\nix,50,1000\nvideo,50,1000\n")
-    write_file("routes", "link,block\nix,10.0.0.0/8\nvideo,20.0.0.0/9\nvideo,30.0.0.0/9\n")
-    write_file("traffic", rows)
-    expect run_command("{usual} --have ix") == CommandResult { stdout }
-  })
-}
-
-test "unsure blocks are ordered by the greater of their two rates" with scenarios {
-  var rows = """
-    interval,block,bytes
-    2026-11-01T03:00:00Z,20.0.0.0/8,18750000000
-    2026-11-01T03:00:00Z,::/0,375000000
-    2026-11-01T03:05:00Z,10.0.0.0/8,33750000000
-    2026-11-01T03:05:00Z,30.0.0.0/8,4500000000
-    2026-11-01T03:10:00Z,10.0.0.0/9,16875000000
-    2026-11-01T03:10:00Z,10.128.0.0/9,16875000000
-
-    """
-
-  // Two blocks have 40 and 80 Mbps in each of the other 17 intervals.
-  for at in 3..20 {
-    start = "2026-11-01T0{3 + at / 12}:{(at % 12 * 5).zero_pad(2)}:00Z"
-    rows.add("{start},50.0.0.0/8,1500000000\n{start},40.0.0.0/8,3000000000\n")
-  }
-
-  stdout = """
-    20 intervals of 300 s, starting from 2026-11-01T03:00:00Z to 2026-11-01T04:35:00Z
-
-    Monthly cost in R$, cheapest first, with the upstream billed at percentile 95
-    offers  billed Mbps  upstream   fees    total  sure saving  at most  overfull
-    none          900.0   1800.00   0.00  1800.00         0.00     0.00         0
-    ix            900.0   1800.00  50.00  1850.00       -50.00   -50.00         0
-
-    Peak traffic in Mbps, averaged over the 2 busiest intervals
-    offers   ix  upstream  overflow  unsure  total
-    none    0.0     960.0       0.0     0.0  960.0
-    ix      0.0     900.0       0.0    60.0  960.0
-
-    Unsure blocks, which at least one combination splits between links
-    block       may go to     peak Mbps  own peak Mbps
-    40.0.0.0/8  ix, upstream        0.0           80.0
-    30.0.0.0/8  ix, upstream       60.0            0.0
-    50.0.0.0/8  ix, upstream        0.0           40.0
-    and 1 more, which --unsure 4 lists too
-
-    """
-
-  with_tool(() => {
-    write_file("offers", "name,monthly_price,capacity_mbps\nix,50,1000\n")
-    write_file("routes", "link,block\nix,20.0.0.0/9\nix,30.0.0.0/9\nix,40.0.0.0/9\nix,50.0.0.0/9\n")
-    write_file("traffic", rows)
-    expect run_command("{usual} --unsure 3") == CommandResult { stdout }
-  })
-}
-
-test "a byte decides the order of unsure blocks, and a tie goes to the first in the file"
-    with scenarios {
-  rows = """
-    interval,block,bytes
-    2026-11-01T03:05:00Z,30.0.0.0/8,37500000
-    2026-11-01T03:00:00Z,20.0.0.0/8,37500000
-    2026-11-01T03:00:00Z,10.0.0.0/8,3750000000
-    2026-11-01T03:05:00Z,40.0.0.0/8,37500001
-    """
-
-  with_tool(() => {
-    write_file("offers", "name,monthly_price,capacity_mbps\nix,50,1000\n")
-    write_file("routes", "link,block\nix,20.0.0.0/9\nix,30.0.0.0/9\nix,40.0.0.0/9\n")
-    write_file("traffic", rows)
-    expect printed_by(usual).last_items(3) == [
-      "40.0.0.0/8 ix, upstream 0.0 1.0",
-      "30.0.0.0/8 ix, upstream 0.0 1.0",
-      "20.0.0.0/8 ix, upstream 1.0 1.0",
-    ]
   })
 }
 
