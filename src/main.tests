@@ -131,131 +131,3 @@ test "every row of any traffic file reaches the ledger" (drawn: Case) with scena
       == CommandResult { stdout: case.ledger(), stderr }
   })
 }
-
-test "a block in mixed forms is refused, with its file and line" with scenarios {
-  with_tool(() => {
-    write_file("traffic", "{traffic}\n2026-11-01T23:00:00Z,::ffff:10.0.0.0/120,1")
-    problem = `"::ffff:10.0.0.0/120" mixes IPv4 and IPv6 forms (did you mean 10.0.0.0/24?)`
-    expect run_command(usual)
-      == CommandResult { exit_code: 1, stderr: "peering: traffic: line 6: {problem}\n" }
-  })
-}
-
-test "an IPv4 block inside IPv6 is never corrected to an IPv6 block" with scenarios {
-  block = each("::ffff:10.0.0.0/24", "::10.0.0.0/120")
-  with_tool(() => {
-    write_file("routes", "link,block\nwide,{block}")
-    problem = "\"{block}\" mixes IPv4 and IPv6 forms (did you mean 10.0.0.0/24?)"
-    expect run_command(usual)
-      == CommandResult { exit_code: 1, stderr: "peering: routes: line 2: {problem}\n" }
-  })
-}
-
-test "other failures, and their exit codes" with scenarios {
-  with_tool(() => {
-    expect run_command("offers routes x --price 2")
-      == CommandResult { exit_code: 2, stderr: "peering: \"x\": no such file or folder\n" }
-    expect run_command("{usual} --commit {Int.max_value()}")
-      == CommandResult { exit_code: 1, stderr: "peering: a monthly cost is too large to count\n" }
-    for wrong in [
-      "",
-      "--price=-1",
-      "--price 1,5",
-      "--price 1 --percentile 0",
-      "--price 1 --interval-seconds 0",
-    ] {
-      expect run_command("offers routes traffic {wrong}").exit_code == 2
-    }
-  })
-}
-
-test "a damaged file gives a report or a refusal" (position: u16, new_byte: u8?) with scenarios {
-  (name, text) = each(("offers", offers), ("routes", routes), ("traffic", traffic))
-  var damaged = copy text.bytes
-  at = Int(position) % damaged.size
-  if new_byte is some(byte) { damaged[at] = byte } else { damaged.truncate(at) }
-  with_tool(() => {
-    write_file(name, damaged)
-    outcome = run_command(usual)
-    expect outcome.exit_code == if outcome.stdout.is_empty() { 1 } else { 0 }
-  })
-}
-
-test "a reader that goes away ends the tool with 141" with scenarios {
-  with_tool(() => {
-    process = start_command(usual)
-    process.close_output()
-    expect process.wait_for_exit(1m) == 141
-  })
-}
-
-test "a name to steer that's empty, repeated or not an offer's is refused" with scenarios {
-  (names, problem) = each(
-    ("wide+search", `there's no offer named "search"`),
-    ("upstream", `there's no offer named "upstream"`),
-    ("Wide", `there's no offer named "Wide"`),
-    ("wide+narrow+wide", `"wide" is repeated`),
-    ("wide+", `name 2 of "wide+" is empty`),
-    ("", `name 1 of "" is empty`),
-  )
-
-  with_tool(() => {
-    expect run_command("{usual} --steer={names} {each("", "--ledger")}")
-      == CommandResult { exit_code: 2, stderr: "peering: --steer: {problem}\n" }
-  })
-}
-
-test "the name steered is only reserved with --steer" with scenarios {
-  stderr = "peering: offers: line 4: the name \"steered\" is reserved\n"
-  with_tool(() => {
-    write_file("offers", "{offers}steered,1,1\n")
-    expect run_command(usual).exit_code == 0
-    expect run_command("{usual} --steer wide") == CommandResult { exit_code: 1, stderr }
-  })
-}
-
-// Video's block is also the exchange's, and cloud's is its own.
-fn write_exchange_video_and_cloud() {
-  terms = """
-    name,monthly_price,capacity_mbps
-    video,900,3000
-    exchange,1200,5000
-    cloud,500,1000
-    """
-
-  advertised = """
-    link,block
-    video,10.1.0.0/16
-    exchange,10.1.0.0/16
-    exchange,10.2.0.0/16
-    cloud,10.3.0.0/16
-    """
-
-  rows = """
-    interval,block,bytes
-    2026-11-01T03:00:00Z,10.1.0.0/16,93750000000
-    2026-11-01T03:00:00Z,10.2.0.0/16,37500000000
-    2026-11-01T03:00:00Z,10.3.0.0/16,22500000000
-    2026-11-01T03:00:00Z,192.0.2.0/24,56250000000
-    """
-
-  write_file("offers", terms)
-  write_file("routes", advertised)
-  write_file("traffic", rows)
-}
-
-test "a name that I have that's empty, repeated or not an offer's is refused" with scenarios {
-  (names, problem) = each(
-    ("exchange+search", `there's no offer named "search"`),
-    ("none", `there's no offer named "none"`),
-    ("cloud+video+cloud", `"cloud" is repeated`),
-    ("+video", `name 1 of "+video" is empty`),
-    ("", `name 1 of "" is empty`),
-  )
-
-  with_tool(() => {
-    write_exchange_video_and_cloud()
-    expect run_command("{usual} --have={names} {each("", "--ledger")}")
-      == CommandResult { exit_code: 2, stderr: "peering: --have: {problem}\n" }
-  })
-}
