@@ -10,9 +10,16 @@ pub fn offer(name: Str, reais: Reais, mbps: Int) -> Text {
   "{name},{reais.text().trim_suffix(".00")},{mbps}"
 }
 
-// `start` is a time on 2026-11-01, in UTC. In five minutes, 100 Mbps is 3750000000 bytes.
-pub fn row(start: Str, block: Str, mbps: Int, extra_bytes: Int = 0, seconds: Int = 300) -> Text {
-  "2026-11-01T{start}:00Z,{block},{mbps * 125_000 * seconds + extra_bytes}"
+// `start` is a time on 2026-11-01. In five minutes, 100 Mbps is 3750000000 bytes.
+pub fn row(
+  start: Str,
+  block: Str,
+  mbps: Int,
+  extra_bytes: Int = 0,
+  seconds: Int = 300,
+  zone: Str = "Z",
+) -> Text {
+  "2026-11-01T{start}:00{zone},{block},{mbps * 125_000 * seconds + extra_bytes}"
 }
 
 // Narrow's block is inside wide's, and wide has only half of the IPv6 block.

@@ -85,3 +85,67 @@ test "the largest commit is shown exactly" with scenarios {
   lines = printed_lines(usual_files.run("--commit {most} --interval-seconds 2678400", price: "0"))
   expect lines[4] == "none {most}.0 0.00 0.00 0.00 0.00 0.00 0"
 }
+
+test "rows in any order and time zone are billed at the percentile, to the nearest centavo"
+    with scenarios {
+  files = Files {
+    offers: [offer("ix", reais: 20.50, mbps: 100)],
+    routes: ["ix,10.0.0.0/8", "ix,20.0.0.0/9"],
+    traffic: [
+      row("20:15", "10.0.0.0/8", mbps: 40, zone: "-03:00"),
+      row("23:00", "10.0.0.0/8", mbps: 100),
+      row("20:00", "20.0.0.0/8", mbps: 10, zone: "-03:00"),
+      row("23:15", "20.0.0.0/8", mbps: 30),
+      row("23:05", "10.0.0.0/8", mbps: 40),
+      row("23:10", "10.0.0.0/8", mbps: 70),
+      row("20:10", "20.0.0.0/8", mbps: 20, zone: "-03:00"),
+    ],
+  }
+
+  stdout = """
+    4 intervals of 300 s, starting from 2026-11-01T23:00:00Z to 2026-11-01T23:15:00Z
+
+    Monthly cost in R$, cheapest first, with the upstream billed at percentile 50
+    offers  billed Mbps  upstream   fees  total  sure saving  at most  overfull
+    ix             10.0     12.35  20.50  32.85        53.57    65.92         1
+    none           70.0     86.42   0.00  86.42         0.00     0.00         0
+    Overfull counts the intervals in which an offer may get more than its capacity. Routers drop the excess unless you steer it to the upstream.
+
+    Peak traffic in Mbps, averaged over the 3 busiest intervals
+    offers    ix  upstream  overflow  unsure  total
+    ix      70.0       0.0       0.0    20.0   90.0
+    none     0.0      90.0       0.0     0.0   90.0
+
+    Unsure blocks, which at least one combination splits between links
+    block       may go to     peak Mbps  own peak Mbps
+    20.0.0.0/8  ix, upstream       20.0           10.0
+
+    """
+
+  expect files.run("--percentile 50", price: "1.2345") == CommandResult { stdout }
+}
+
+test "with no offers, there's just the row for none" with scenarios {
+  files = Files {
+    offers: [],
+    routes: ["upstream,10.0.0.0/8"],
+    traffic: [row("03:00", "10.0.0.0/7", mbps: 80), row("03:05", "::/0", mbps: 30)],
+  }
+
+  stdout = """
+    2 intervals of 300 s, starting from 2026-11-01T03:00:00Z to 2026-11-01T03:05:00Z
+
+    Monthly cost in R$, cheapest first, with the upstream billed at percentile 95
+    offers  billed Mbps  upstream  fees   total  sure saving  at most  overfull
+    none           80.0    160.00  0.00  160.00         0.00     0.00         0
+
+    Peak traffic in Mbps, averaged over the 1 busiest interval
+    offers  upstream  overflow  unsure  total
+    none        80.0       0.0     0.0   80.0
+
+    Every measured block can be assigned confidently.
+
+    """
+
+  expect files.run() == CommandResult { stdout }
+}

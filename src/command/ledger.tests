@@ -1,6 +1,6 @@
 // The CSV that --ledger prints.
 import server/scenarios { CommandResult }
-import ../main { Files, row, usual_files }
+import ../main { Files, row, run_with, usual_files }
 
 test "the ledger accounts for every byte" with scenarios {
   earlier = row("22:55", "10.0.0.0/23", mbps: 0, extra_bytes: 7)
@@ -19,4 +19,25 @@ test "the ledger accounts for every byte" with scenarios {
     """
 
   expect files.run("--ledger") == CommandResult { stdout }
+}
+
+test "files are read however they're laid out, and a name with a comma is quoted" with scenarios {
+  offers = "capacity_mbps,note,name,monthly_price\r\n"
+    + "100,\"10G, shared\",\"São Paulo, IX\", 690.50\r\n"
+  routes = "block , link\r\n 10.0.0.0/8 ,\"São Paulo, IX\"\r\n"
+
+  // The first row is one byte more than the offer's 100 Mbps.
+  traffic = "bytes,block,router,interval\r\n"
+    + "3750000001,10.1.0.0/16,r1,2026-11-01T03:00:00Z\r\n"
+    + "7, 2001:db8::/32 ,r2,2026-11-01T03:00:00Z"
+
+  stdout = """
+    offers,interval,"São Paulo, IX",upstream,overflow,unsure,total
+    none,2026-11-01T03:00:00Z,0,3750000008,0,0,3750000008
+    "São Paulo, IX",2026-11-01T03:00:00Z,3750000000,7,1,0,3750000008
+
+    """
+
+  texts: List<(Text, Text)> = [("offers", offers), ("routes", routes), ("traffic", traffic)]
+  expect run_with(texts, "offers routes traffic --price 2 --ledger") == CommandResult { stdout }
 }

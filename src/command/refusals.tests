@@ -9,6 +9,12 @@ test "a block in mixed forms is refused, with its file and line" with scenarios 
     == CommandResult { exit_code: 1, stderr: "peering: traffic: line 6: {problem}\n" }
 }
 
+test "a route in mixed forms is refused too" with scenarios {
+  problem = `"::ffff:10.0.0.0/104" mixes IPv4 and IPv6 forms (did you mean 10.0.0.0/8?)`
+  expect Files { ..usual_files, routes: ["wide,::ffff:10.0.0.0/104"] }.run()
+    == CommandResult { exit_code: 1, stderr: "peering: routes: line 2: {problem}\n" }
+}
+
 test "an IPv4 block inside IPv6 is never corrected to an IPv6 block" with scenarios {
   block = each("::ffff:10.0.0.0/24", "::10.0.0.0/120")
   problem = "\"{block}\" mixes IPv4 and IPv6 forms (did you mean 10.0.0.0/24?)"
@@ -22,6 +28,22 @@ test "the name steered is only reserved with --steer" with scenarios {
   stderr = "peering: offers: line 4: the name \"steered\" is reserved\n"
   expect files.run().exit_code == 0
   expect files.run("--steer wide") == CommandResult { exit_code: 1, stderr }
+  expect files.run("--steer steered") == CommandResult { exit_code: 1, stderr }
+}
+
+test "a thirteenth offer is refused" with scenarios {
+  offers = List.filled_by(13, at => offer("p{at + 1}", reais: 10, mbps: 100))
+  stderr = "peering: offers: line 14: at most 12 offers can be compared\n"
+  expect Files { ..usual_files, offers, routes: ["p1,10.0.0.0/8"] }.run()
+    == CommandResult { exit_code: 1, stderr }
+}
+
+test "intervals that start less than their length apart are refused" with scenarios {
+  traffic = [row("03:00", "10.0.0.0/8", mbps: 60), row("03:05", "10.0.0.0/8", mbps: 30)]
+  starts = "2026-11-01T03:00:00Z and 2026-11-01T03:05:00Z"
+  stderr = "peering: traffic: the intervals at {starts} overlap, so check --interval-seconds\n"
+  expect Files { ..usual_files, traffic }.run("--interval-seconds 301")
+    == CommandResult { exit_code: 1, stderr }
 }
 
 test "a name to steer or that I have is refused if it's empty, repeated or not an offer's"

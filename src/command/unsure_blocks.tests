@@ -146,3 +146,36 @@ test "a byte decides the order of unsure blocks, and a tie goes to the first in 
     "20.0.0.0/8 ix, upstream 1.0 1.0",
   ]
 }
+
+test "--unsure 0 only counts the unsure blocks" with scenarios {
+  files = Files {
+    offers: [offer("steered", reais: 50, mbps: 100)],
+    routes: ["steered,10.0.0.0/8", "steered,20.0.0.0/9", "steered,30.0.0.0/9"],
+    traffic: [
+      row("03:00", "10.0.0.0/8", mbps: 60),
+      row("03:00", "20.0.0.0/8", mbps: 30),
+      row("03:00", "30.0.0.0/8", mbps: 5),
+    ],
+  }
+
+  stdout = """
+    1 interval of 300 s, starting from 2026-11-01T03:00:00Z to 2026-11-01T03:00:00Z
+
+    Monthly cost in R$, cheapest first, with the upstream billed at percentile 95
+    offers   billed Mbps  upstream   fees   total  sure saving  at most  overfull
+    steered         35.0     70.00  50.00  120.00        70.00   140.00         0
+    none            95.0    190.00   0.00  190.00         0.00     0.00         0
+
+    Peak traffic in Mbps, averaged over the 1 busiest interval
+    offers   steered  upstream  overflow  unsure  total
+    steered     60.0       0.0       0.0    35.0   95.0
+    none         0.0      95.0       0.0     0.0   95.0
+
+    Unsure blocks, which at least one combination splits between links
+    block  may go to  peak Mbps  own peak Mbps
+    and 2 more, which --unsure 2 lists too
+
+    """
+
+  expect files.run("--unsure 0") == CommandResult { stdout }
+}
