@@ -31,13 +31,13 @@ pub fn Interval.add(edit self, sample: Sample) {
 
 // Each byte of an interval is in just one of the first four fields.
 pub data Loads {
-  carried: List<Int>,  // by each offer
-  upstream: Int,       // is routed to the upstream
-  overflow: Int,       // is routed to an offer that has no room for it
-  unsure: Int,         // is in a block that's split between links
-  movable: Int,        // the offers could carry no more of `unsure` than this
-  steered: Int,        // of `carried` was moved from a full offer
-  is_overfull: Bool,   // some offer may get more than its capacity
+  carried: List<Int>,     // by each offer
+  upstream: Int,          // is routed to the upstream
+  overflow: Int,          // is routed to an offer that has no room for it
+  unsure: Int,            // is in a block that's split between links
+  unsure_that_fits: Int,  // the offers could carry no more of `unsure` than this
+  steered: Int,           // of `carried` was moved from a full offer
+  is_overfull: Bool,      // some offer may get more than its capacity
   moves: ProofOnly<List<Parcel>>,
 }
 
@@ -58,7 +58,7 @@ pub fn Loads.billed(self) -> Int {
   @upstream + @overflow + @unsure
 }
 
-pub fn Loads.billed_at_best(self) -> Int { @billed() - @movable }
+pub fn Loads.billed_at_best(self) -> Int { @billed() - @unsure_that_fits }
 
 // There's a destination for each measured block, and a capacity for each offer.
 pub fn Interval.reroute(
@@ -90,7 +90,7 @@ pub fn Interval.reroute(
   claim every sample in @samples { sample.block < destinations.size }
 
   // At best, each offer fills its spare room with the unsure traffic that it may get.
-  claim result.movable == min(result.unsure, range_list(0, capacities.size).sum(id => {
+  claim result.unsure_that_fits == min(result.unsure, range_list(0, capacities.size).sum(id => {
     min(possible_bytes(@samples, destinations, id), capacities[id] - result.carried[id])
   }))
 
@@ -103,7 +103,9 @@ pub fn Interval.reroute(
   }
 
   claim every id, carried in result.carried { 0 <= carried <= capacities[id] }
-  claim result.upstream >= 0 and result.overflow >= 0 and 0 <= result.movable <= result.unsure
+  claim result.upstream >= 0
+    and result.overflow >= 0
+    and 0 <= result.unsure_that_fits <= result.unsure
 
   var sure = List.filled(capacities.size, 0), possible = List.filled(capacities.size, 0)
   var upstream = 0, unsure = 0
@@ -142,7 +144,7 @@ pub fn Interval.reroute(
         == min(capacity, sure_bytes(@samples, destinations, id)) + received(moves, id)
   }
 
-  var carried = List<Int>(), overflow = 0, movable = 0, is_overfull = false
+  var carried = List<Int>(), overflow = 0, unsure_that_fits = 0, is_overfull = false
   for id, capacity in capacities {
     invariant carried.size == id and carried.sum() + overflow == sure[..id].sum()
     invariant is_overfull == any done in 0..id { sure[done] + possible[done] > capacities[done] }
@@ -150,7 +152,7 @@ pub fn Interval.reroute(
     fitting = min(capacity, sure[id])
     carried.push(fitting)
     overflow += sure[id] - fitting
-    movable += min(min(possible[id], capacity - fitting), unsure - movable)
+    unsure_that_fits += min(min(possible[id], capacity - fitting), unsure - unsure_that_fits)
     if sure[id] + possible[id] > capacity { is_overfull = true }
   }
 
@@ -160,7 +162,7 @@ pub fn Interval.reroute(
     upstream,
     overflow,
     unsure,
-    movable,
+    unsure_that_fits,
     steered,
     is_overfull,
     moves: proof_only(moves),

@@ -18,7 +18,10 @@ test "each byte goes to one place, and what doesn't fit overflows" {
   )
 
   expect loads.carried == [100, 9] and loads.upstream == 4 and loads.overflow == 20
-  expect loads.unsure == 0 and loads.movable == 0 and loads.steered == 0 and loads.is_overfull
+  expect loads.unsure == 0
+    and loads.unsure_that_fits == 0
+    and loads.steered == 0
+    and loads.is_overfull
   expect loads.billed() == 24
 }
 
@@ -50,13 +53,13 @@ test "steering keeps no room for unsure traffic, which can then overfill the rec
 
   loads = rerouted(traffic, [20, 89], pools)
   expect loads.parts() == [20, 40, 0, 0, 50] and loads.steered == 40
-  expect loads.movable == 49 and loads.is_overfull
+  expect loads.unsure_that_fits == 49 and loads.is_overfull
   expect not rerouted(traffic, [20, 90], pools).is_overfull
   expect rerouted(traffic, [20, 35], pools).parts() == [20, 35, 0, 5, 50]
 }
 
 test "the largest total is exact, and one more byte is refused" {
   most = Int.max_value()
-  expect rerouted([(:unsure([:offer(0), :offer(1)]), most)], [most, most]).movable == most
+  expect rerouted([(:unsure([:offer(0), :offer(1)]), most)], [most, most]).unsure_that_fits == most
   expect rerouted([(:sure(:upstream), most), (:sure(:upstream), 1)], []) fails TooManyBytes {}
 }

@@ -61,13 +61,14 @@ fn run(options: Options) {
   is_steering = options.steer is not none
   offers = load(options.offers, path => inputs.read_offers(path, contract, is_steering))
   have = named_by("--have", options.have, offers)
-  steered = named_by("--steer", options.steer, offers)
+  steerable = named_by("--steer", options.steer, offers)
 
   routes = load(options.routes, path => inputs.read_routes(path, offers))
   traffic = load(options.traffic, path => inputs.read_traffic(path, contract))
   coverage = Coverage(routes, traffic.blocks.keys())
   drop(routes)  // The coverage has its own copy, and the report needs the room.
-  study = Study { contract, offers, coverage, intervals: take traffic.intervals, steered }
+  study = Study { contract, offers, coverage, intervals: take traffic.intervals, steerable }
+
   spellings = traffic.blocks.values()
 
   io.with_stdout(print => {

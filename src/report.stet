@@ -63,7 +63,7 @@ fn period(study: Study, have: Combination, spellings: [Text]) -> Text {
   for warning in warnings(study, spellings) { text.add("{warning}\n") }
   if not have.is_empty() { text.add("Already connected to {study.name_of(have)}\n") }
   if study.is_steering() {
-    text.add("Steering the overflow of {study.name_of(study.steered)}\n")
+    text.add("Steering the overflow of {study.name_of(study.steerable)}\n")
   }
 
   tied = pitfalls.tied_offers(study.coverage.routes, study.offers.size)

@@ -29,10 +29,10 @@ pub data Study {
   offers: List<Offer>,
   coverage: Coverage,
   intervals: List<Interval>,
-  steered: List<OfferId> = [],  // the offers whose overflow can be moved
+  steerable: List<OfferId> = [],  // the offers that --steer names, whose overflow can be moved
 } where intervals.size > 0
 
-pub fn Study.is_steering(self) -> Bool { not @steered.is_empty() }
+pub fn Study.is_steering(self) -> Bool { not @steerable.is_empty() }
 
 pub fn Study.name_of(self, bought: Combination) -> Text {
   if bought.is_empty() { "none" } else { bought.map(id => @offers[id].name).join("+") }

@@ -1,14 +1,9 @@
 // Why the estimates follow from the loads.
 part of study
 
-proof fn nothing_is_movable_without_offers(
-  study: Study,
-  loads: Loads,
-  at: Int,
-  bought: Combination,
-) {
+proof fn no_unsure_fits_without_offers(study: Study, loads: Loads, at: Int, bought: Combination) {
   require bought.is_empty(), study.is_shared_out(loads, at, bought)
-  claim loads.movable == 0
+  claim loads.unsure_that_fits == 0
 
   prove every id, offer in study.offers {
     min(study.bytes_shared_by(:offer(id), at, bought), offer.capacity - loads.carried[id]) == 0
@@ -21,26 +16,26 @@ proof fn nothing_is_movable_without_offers(
 
 proof fn steering_relieves_interval(
   study: Study,
-  steered: Loads,
+  relieved: Loads,
   plain: Loads,
   at: Int,
   bought: Combination,
 ) {
-  require study.is_shared_out(steered, at, bought)
-  require Study { ..study, steered: [] }.is_shared_out(plain, at, bought)
-  claim steered.left_over() + steered.steered == plain.left_over()
-  claim plain.is_overfull or not steered.is_overfull
+  require study.is_shared_out(relieved, at, bought)
+  require Study { ..study, steerable: [] }.is_shared_out(plain, at, bought)
+  claim relieved.left_over() + relieved.steered == plain.left_over()
+  claim plain.is_overfull or not relieved.is_overfull
 
-  (unsteered, moves) = (Study { ..study, steered: [] }, steered.moves)
+  (unsteered, moves) = (Study { ..study, steerable: [] }, relieved.moves)
   nothing_moves_unless_named(unsteered, plain.moves, at, bought)
   prove every id in 0..study.offers.size {
     shed(plain.moves, id) == 0 and received(plain.moves, id) == 0
   }
 
   prove fits_room(moves, study.room(at, bought))
-  prove every id, carried in steered.carried { carried == plain.carried[id] + received(moves, id) }
+  prove every id, carried in relieved.carried { carried == plain.carried[id] + received(moves, id) }
   receipts_add_up(moves, study.offers.size)
-  prove received_by_first(moves, study.offers.size) == steered.steered
+  prove received_by_first(moves, study.offers.size) == relieved.steered
 
   if not plain.is_overfull {
     unbought_offers_get_nothing(study, at, bought)

@@ -87,7 +87,9 @@ proof fn upstream_bytes_are_bounded(
   require could_be_interval(rows, study, at), study.is_shared_out(loads, at, bought)
 
   spec billed = loads.left_over()
-  claim billed - loads.movable <= upstream_bytes(rows, loads.moves, study, bought) <= billed
+  claim billed - loads.unsure_that_fits
+    <= upstream_bytes(rows, loads.moves, study, bought)
+    <= billed
 
   (ids, coverage) = (range_list(0, study.offers.size), study.coverage)
   prove every id in ids {
@@ -130,7 +132,10 @@ pub proof fn cost_is_bounded(
 ) {
   require estimated.size == study.intervals.size
   require every at, loads in estimated { study.is_shared_out(loads, at, bought) }
-  require study.contract.bills_at(low, estimated.map(loads => loads.left_over() - loads.movable))
+  require study.contract.bills_at(
+    low,
+    estimated.map(loads => loads.left_over() - loads.unsure_that_fits),
+  )
   require study.contract.bills_at(high, estimated.map(loads => loads.left_over()))
 
   spec fees = study.fee_centavos(bought)
@@ -143,7 +148,7 @@ pub proof fn cost_is_bounded(
     estimated,
   )
 
-  least = estimated.map(loads => loads.left_over() - loads.movable)
+  least = estimated.map(loads => loads.left_over() - loads.unsure_that_fits)
   most = estimated.map(loads => loads.left_over())
   prove every month: RealMonth, level: Int {
     if could_bill_at(level, month, study, bought, estimated) {

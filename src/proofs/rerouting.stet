@@ -51,7 +51,7 @@ proof fn interval_is_shared_out(
         + received(loads.moves, id)
   }
 
-  prove loads.movable == min(loads.unsure, range_list(0, study.offers.size).sum(id => {
+  prove loads.unsure_that_fits == min(loads.unsure, range_list(0, study.offers.size).sum(id => {
     min(
       study.bytes_shared_by(:offer(id), at, bought),
       study.offers[id].capacity - loads.carried[id],
@@ -231,7 +231,7 @@ pub proof fn moves_fit_room(
 
 proof fn nothing_moves_unless_named(study: Study, moves: [Parcel], at: Int, bought: Combination) {
   require 0 <= at < study.intervals.size, study.is_steered_by(moves, at, bought)
-  claim every moved in moves { study.steered.has(moved.pool.owner) or moved.bytes == 0 } by {
+  claim every moved in moves { study.steerable.has(moved.pool.owner) or moved.bytes == 0 } by {
     prove moved.bytes <= pooled(moves, moved.pool) <= study.supply(moved.pool, at, bought)
   }
 }

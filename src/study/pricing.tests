@@ -6,7 +6,7 @@ test "the offers that I have change no estimate, nor their order" (
   flows: [Flow; 12],
   capacities: [u8; 3],
 ) {
-  study = Study { ..study_of(advertised, flows, capacities), steered: [0, 2] }
+  study = Study { ..study_of(advertised, flows, capacities), steerable: [0, 2] }
   all = study.estimates()
   for have in study.combinations() {
     expect study.estimates(have) == all.filter(row => have.all(id => row.bought.has(id)))

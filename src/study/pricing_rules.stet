@@ -37,7 +37,7 @@ pub spec fn Study.sums_up(self, estimate: Estimate, month: [Loads], busy: [Size]
     and @contract.bills_at(estimate.billed_level, month.map(loads => loads.left_over()))
     and estimate.cost.units == fees + @contract.centavos_for(estimate.billed_level)
     and (any level: Int {
-      @contract.bills_at(level, month.map(loads => loads.left_over() - loads.movable))
+      @contract.bills_at(level, month.map(loads => loads.left_over() - loads.unsure_that_fits))
         and estimate.cost_at_best.units == fees + @contract.centavos_for(level)
     })
     and (any level: Int {
@@ -61,21 +61,22 @@ pub spec fn Study.arrives_at(self, estimate: Estimate, month: [Loads], busy: [Si
     and every at, loads in month { @is_shared_out(loads, at, estimate.bought) }
 }
 
-// **Steering never raises a total or an overfull count,** and saves just what's shown.
+// **Steering never raises a total or an overfull count,** and saves just what's shown. `relieved`
+// is with steering, and `plain` is without it.
 pub proof fn steering_never_hurts(
   study: Study,
   busy: [Size],
-  steered: Estimate,
-  steered_month: [Loads],
+  relieved: Estimate,
+  relieved_month: [Loads],
   plain: Estimate,
   plain_month: [Loads],
 ) {
-  require study.arrives_at(steered, steered_month, busy), plain.bought == steered.bought
-  require Study { ..study, steered: [] }.arrives_at(plain, plain_month, busy)
-  claim steered.cost <= plain.cost and steered.overfull_intervals <= plain.overfull_intervals
-  claim steered.steering_saving.units == plain.cost.units - steered.cost.units
+  require study.arrives_at(relieved, relieved_month, busy), plain.bought == relieved.bought
+  require Study { ..study, steerable: [] }.arrives_at(plain, plain_month, busy)
+  claim relieved.cost <= plain.cost and relieved.overfull_intervals <= plain.overfull_intervals
+  claim relieved.steering_saving.units == plain.cost.units - relieved.cost.units
 
-  prove every at, loads in steered_month {
+  prove every at, loads in relieved_month {
     loads.left_over() + loads.steered == plain_month[at].left_over()
       and (plain_month[at].is_overfull or not loads.is_overfull)
   } by {
@@ -83,7 +84,7 @@ pub proof fn steering_never_hurts(
   }
 
   prove every size in 0..=plain_month.size {
-    steered_month[..size].count(loads => loads.is_overfull)
+    relieved_month[..size].count(loads => loads.is_overfull)
       <= plain_month[..size].count(loads => loads.is_overfull)
   }
 
@@ -133,8 +134,8 @@ pub proof fn savings_start_from_total(
   claim estimate.saving_over(today).sure == today.cost - estimate.cost
   claim estimate.saving_over(today).at_most == today.cost - estimate.cost_at_best
 
-  prove every at, loads in month { loads.movable == 0 } by {
-    nothing_is_movable_without_offers(study, loads, at, today.bought)
+  prove every at, loads in month { loads.unsure_that_fits == 0 } by {
+    no_unsure_fits_without_offers(study, loads, at, today.bought)
   }
 
   levels = month.map(loads => loads.left_over())

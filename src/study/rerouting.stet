@@ -31,7 +31,7 @@ pub fn Study.reroute(self, bought: Combination) -> List<Loads> {
     every id, offer in @offers {
       spare = offer.capacity - @bytes_won_by(:offer(id), at, bought)
       received(loads.moves, id) <= max(spare, 0)
-        and shed(loads.moves, id) <= if @steered.has(id) { max(-spare, 0) } else { 0 }
+        and shed(loads.moves, id) <= if @steerable.has(id) { max(-spare, 0) } else { 0 }
     }
   } by {
     moves_fit_room(self, loads.moves, at, id, bought)
@@ -70,7 +70,7 @@ fn Study.pool(self, block: Size, destination: Destination, bought: Combination) 
   claim every pool: Pool { (result == pool) == @is_in_pool(block, pool, bought) }
 
   :sure(:offer(owner)) = destination else return none
-  if not @steered.has(owner) { return none }
+  if not @steerable.has(owner) { return none }
   fallbacks = @coverage.fallbacks(block, owner, bought)
   if fallbacks.is_empty() { none } else { Pool { owner, fallbacks } }
 }

@@ -31,7 +31,7 @@ pub spec fn Study.room(self, at: Int, bought: Combination) -> [Int] {
 pub spec fn Study.is_in_pool(self, block: Int, pool: Pool, bought: Combination) -> Bool {
   opaque
 
-  @steered.has(pool.owner)
+  @steerable.has(pool.owner)
     and @coverage.goes_wholly_to(block, :offer(pool.owner), bought)
     and not pool.fallbacks.is_empty()
     and every id: OfferId {
@@ -85,7 +85,7 @@ pub spec fn Study.is_shared_out(self, loads: Loads, at: Int, bought: Combination
   loads.upstream == @bytes_won_by(:upstream, at, bought)
     and loads.unsure == bytes_in(interval.samples, block => @coverage.is_split(block, bought))
     and loads.overflow == interval.total - loads.carried.sum() - loads.upstream - loads.unsure
-    and loads.movable == min(loads.unsure, usable_room)
+    and loads.unsure_that_fits == min(loads.unsure, usable_room)
     and @is_steered_by(loads.moves, at, bought)
     and loads.steered == loads.moves.sum(moved => moved.bytes)
     and loads.is_overfull == @may_overfill(at, bought, loads.moves)
