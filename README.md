@@ -122,7 +122,7 @@ Steering:
 What could mislead:
 - **The offers without routes are just those that no route names.**
 - **The offers that tie are just those that advertise exactly the same block as another offer.**
-- **The intervals that overlap are just those with two rows for one block, or one block inside another of its family.** The earliest is found, and the first measured block that repeats or contains another there.
+- **The intervals whose rows overlap are just those with two rows for one block, or one block inside another of its family.** The earliest is found, and the first measured block that repeats or contains another there.
 - **An unsure block's own peak is the percentile of its own rows' bytes in each interval,** counting 0 for an interval without any.
 - **The unsure blocks are ordered by the greater of their two rates,** unrounded, and then as they were read. Working out the other rate, `peak Mbps`, is only tested.
 

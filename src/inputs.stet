@@ -143,10 +143,11 @@ pub fn read_traffic(path: Path, contract: Contract) -> Traffic {
     }
   })
 
+  if by_start.is_empty() { fail invalid("there's no traffic") }
   var intervals = List<Interval>()
   for _, interval in take by_start { intervals.push(interval) }
   intervals.sort_by(interval => interval.start)
-  check_intervals(intervals, Duration.from_seconds(contract.interval_seconds))
+  check_spacing(intervals, Duration.from_seconds(contract.interval_seconds))
   Traffic { blocks, intervals }
 }
 
@@ -157,8 +158,8 @@ fn position_of(spelling: Str, edit blocks: Map<Block, Text>) -> Size {
   blocks.size - 1
 }
 
-fn check_intervals(intervals: [Interval], length: Duration) {
-  if intervals.is_empty() { fail invalid("there's no traffic") }
+// Refuses an interval that starts before the one before it has ended.
+fn check_spacing(intervals: [Interval], length: Duration) {
   for at in 1..intervals.size {
     (earlier, later) = (intervals[at - 1].start, intervals[at].start)
     if later - earlier < length {

@@ -6,7 +6,7 @@ import time { Timestamp }
 import unicode { Align }
 import ./billing { Contract }
 import ./loads { other_parts }
-import ./overlaps { find_overlap }
+import ./row_overlaps { find_row_overlap }
 import ./pitfalls
 import ./routes { Combination, Link, OfferId }
 import ./study { Estimate, Study }
@@ -77,7 +77,7 @@ fn period(study: Study, have: Combination, spellings: [Text]) -> Text {
 
 // A line for each sign that the files may be wrong.
 pub fn warnings(study: Study, spellings: [Text]) -> List<Text> {
-  [gap_warning(study), routes_warning(study), overlap_warning(study, spellings)].filter_map(
+  [gap_warning(study), routes_warning(study), row_overlap_warning(study, spellings)].filter_map(
     warning => warning
   )
 }
@@ -98,8 +98,8 @@ fn routes_warning(study: Study) -> Text? {
   "Warning: no routes are listed for {offer_names(missing, study)}. Is the routes' file complete?"
 }
 
-fn overlap_warning(study: Study, spellings: [Text]) -> Text? {
-  overlap = try find_overlap(study.intervals, study.coverage.blocks)
+fn row_overlap_warning(study: Study, spellings: [Text]) -> Text? {
+  overlap = try find_row_overlap(study.intervals, study.coverage.blocks)
   count = overlap.intervals.with_noun("interval", "intervals")
   example = "{spellings[overlap.block]} at {Timestamp.of(study.intervals[overlap.earliest].start)}"
   "Warning: traffic rows overlap in {count}, and are added up. See {example}."

@@ -2,7 +2,7 @@
 import ./blocks { Block }
 import ./loads { Interval, Sample }
 
-pub data Overlap {
+pub data RowOverlap {
   intervals: Size,  // how many have such rows
   earliest: Size,   // the position of the first that does
   block: Size,      // the first measured block that repeats or contains another there
@@ -23,7 +23,7 @@ spec fn is_inside(inner: Int, outer: Int, blocks: [Block]) -> Bool {
   0 <= inner < blocks.size and 0 <= outer < blocks.size and blocks[outer].contains(blocks[inner])
 }
 
-pub spec fn has_overlap(samples: [Sample], blocks: [Block]) -> Bool {
+pub spec fn has_row_overlap(samples: [Sample], blocks: [Block]) -> Bool {
   opaque
 
   any sample in samples { covers_another(sample.block, samples, blocks) }
@@ -36,27 +36,27 @@ pub spec fn is_first_covering(block: Int, samples: [Sample], blocks: [Block]) ->
     and every earlier in 0..block { not covers_another(earlier, samples, blocks) }
 }
 
-pub fn find_overlap(intervals: [Interval], blocks: [Block]) -> Overlap? {
+pub fn find_row_overlap(intervals: [Interval], blocks: [Block]) -> RowOverlap? {
   // **Just the intervals whose rows repeat or nest are counted.**
-  spec count = intervals.count(interval => has_overlap(interval.samples, blocks))
+  spec count = intervals.count(interval => has_row_overlap(interval.samples, blocks))
   claim if result is some(overlap) { overlap.intervals == count and count > 0 } else { count == 0 }
 
   // **The earliest is named,** with the first block that covers another there.
   claim if result is some(overlap) {
     overlap.earliest < intervals.size
       and is_first_covering(overlap.block, intervals[overlap.earliest].samples, blocks)
-      and every at in 0..overlap.earliest { not has_overlap(intervals[at].samples, blocks) }
+      and every at in 0..overlap.earliest { not has_row_overlap(intervals[at].samples, blocks) }
   }
 
   containers = containers_of(blocks)
-  var rows = List.filled(blocks.size, 0), found: Overlap? = none
+  var rows = List.filled(blocks.size, 0), found: RowOverlap? = none
   for at, interval in intervals {
     block =
       first_covering(interval.samples, containers, edit rows, proof_only(blocks)) else continue
     if edit found is some(overlap) {
       overlap.intervals += 1
     } else {
-      found = Overlap { intervals: 1, earliest: at, block }
+      found = RowOverlap { intervals: 1, earliest: at, block }
     }
   }
 
@@ -129,7 +129,7 @@ fn first_covering(
 
   proved require every tally in rows { tally == 0 }
   claim every tally in rows { tally == 0 }
-  claim (result is not none) == has_overlap(samples, blocks)
+  claim (result is not none) == has_row_overlap(samples, blocks)
   claim if result is some(block) { is_first_covering(block, samples, blocks) }
 
   for at, sample in samples {
