@@ -1,4 +1,5 @@
-// Finds each measured block's own bytes at the billed percentile, whatever the other blocks do.
+// Finds each measured block's own peak, which is its bytes at the billed percentile, whatever the
+// other blocks do.
 import ./billing { Contract }
 import ./loads { Interval, bytes_in }
 
@@ -14,11 +15,11 @@ pub fn own_peaks(contract: Contract, intervals: [Interval], blocks: Size) -> Lis
   claim every block, level in result { contract.bills_at(level, own_levels(block, intervals)) }
 
   free = intervals.size * (100 - contract.percentile) / 100
-  var peaks = List.filled(blocks, Peak {}), sums = List.filled(blocks, 0)
+  var by_block = List.filled(blocks, RunningPercentile {}), sums = List.filled(blocks, 0)
   for at, interval in intervals {
-    invariant peaks.size == blocks and sums.size == blocks and every sum in sums { sum == 0 }
-    invariant every block, peak in peaks {
-      peak.follows(own_levels(block, intervals[..at]), 0, free)
+    invariant by_block.size == blocks and sums.size == blocks and every sum in sums { sum == 0 }
+    invariant every block, running in by_block {
+      running.follows(own_levels(block, intervals[..at]), 0, free)
     }
 
     for done, sample in interval.samples {
@@ -31,43 +32,43 @@ pub fn own_peaks(contract: Contract, intervals: [Interval], blocks: Size) -> Lis
 
     // The block's first row takes the whole sum, and any others find 0.
     for done, sample in interval.samples {
-      invariant peaks.size == blocks and sums.size == blocks
-      invariant every block, peak in peaks {
-        peak.follows(own_levels(block, intervals[..at + 1]), sums[block], free)
+      invariant by_block.size == blocks and sums.size == blocks
+      invariant every block, running in by_block {
+        running.follows(own_levels(block, intervals[..at + 1]), sums[block], free)
       }
 
       invariant every block, sum in sums {
         sum == 0 or any left in interval.samples[done..] { left.block == block }
       }
 
-      peaks[sample.block].add(replace(edit sums[sample.block], 0), free)
+      by_block[sample.block].add(replace(edit sums[sample.block], 0), free)
     }
   }
 
-  for done, edit peak in peaks {
-    invariant peaks.size == blocks and every block, each_peak in peaks {
-      each_peak.follows(own_levels(block, intervals), 0, free)
-        and (block >= done or each_peak.above.size <= free)
+  for done, edit running in by_block {
+    invariant by_block.size == blocks and every block, other in by_block {
+      other.follows(own_levels(block, intervals), 0, free)
+        and (block >= done or other.above.size <= free)
     }
 
-    peak.raise(free)
+    running.raise(free)
   }
 
-  prove every block, peak in peaks {
-    contract.bills_at(peak.floor, own_levels(block, intervals))
+  prove every block, running in by_block {
+    contract.bills_at(running.floor, own_levels(block, intervals))
   } by {
-    floor_is_billed(peak, own_levels(block, intervals), contract)
+    floor_is_billed(running, own_levels(block, intervals), contract)
   }
 
-  peaks.map(peak => peak.floor)
+  by_block.map(running => running.floor)
 }
 
 // The highest of a block's levels, once the `free` highest are left out, is at least `floor`. So
 // only those above it are kept, which saves holding a second copy of the traffic.
-type Peak { floor: Int = 0, above: List<Int> = [] }
+type RunningPercentile { floor: Int = 0, above: List<Int> = [] }
 
 // Whether it's right for these levels, of which `pending` has yet to be added.
-spec fn Peak.follows(self, levels: [Int], pending: Int, free: Int) -> Bool {
+spec fn RunningPercentile.follows(self, levels: [Int], pending: Int, free: Int) -> Bool {
   opaque
 
   @floor >= 0
@@ -82,18 +83,21 @@ spec fn Peak.follows(self, levels: [Int], pending: Int, free: Int) -> Bool {
 
 spec fn count_over(bar: Int, levels: [Int]) -> Int { levels.count(level => level > bar) }
 
-fn Peak.add(edit self, level: Int, free: Size) {
+fn RunningPercentile.add(edit self, level: Int, free: Size) {
   claim every levels: [Int] {
     if (old self).follows(levels, level, free) { @follows(levels, 0, free) }
   }
 
   if level <= @floor { return }
   @above.push(level)
+
+  // Raising sorts `above`, and leaves up to `free` levels in it. Waiting for twice that many
+  // spreads each sort over more than `free` levels, for at most twice the memory.
   if @above.size > 2 * free { @raise(free) }
 }
 
 // Makes `floor` exact, for the levels so far.
-fn Peak.raise(edit self, free: Size) {
+fn RunningPercentile.raise(edit self, free: Size) {
   claim @above.size <= free
   claim every levels: [Int] {
     if (old self).follows(levels, 0, free) { @follows(levels, 0, free) }
@@ -107,13 +111,14 @@ fn Peak.raise(edit self, free: Size) {
   @floor = floor
 }
 
-proof fn floor_is_billed(peak: Peak, levels: [Int], contract: Contract) {
+proof fn floor_is_billed(running: RunningPercentile, levels: [Int], contract: Contract) {
   spec free = levels.size * (100 - contract.percentile) / 100
 
   require levels.size > 0, every level in levels { level >= 0 }
-  require peak.follows(levels, 0, free), peak.above.size <= free
+  require running.follows(levels, 0, free), running.above.size <= free
 
-  claim contract.bills_at(peak.floor, levels)
+  claim contract.bills_at(running.floor, levels)
 
-  prove levels.count(level => level <= peak.floor) + count_over(peak.floor, levels) == levels.size
+  prove levels.count(level => level <= running.floor) + count_over(running.floor, levels)
+    == levels.size
 }

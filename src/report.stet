@@ -22,7 +22,7 @@ pub fn summary(study: Study, have: Combination, spellings: [Text], most_unsure: 
     () => unsure_blocks(study, spellings, most_unsure),
   )
 
-  [opening, costs(study, have, estimates), busy_traffic(study, estimates), unsure].join("\n")
+  [opening, costs(study, have, estimates), peak_traffic(study, estimates), unsure].join("\n")
 }
 
 // Prints CSV with the exact bytes on each link, for every interval of every combination that
@@ -150,12 +150,12 @@ fn costs(study: Study, have: Combination, estimates: [Estimate]) -> Text {
   text
 }
 
-fn busy_traffic(study: Study, estimates: [Estimate]) -> Text {
+fn peak_traffic(study: Study, estimates: [Estimate]) -> Text {
   count = study.busy_intervals().size
   var rows: List<List<Text>> = [["offers"] + traffic_columns(study)]
   for estimate in estimates {
-    var amounts = estimate.busy_parts + [estimate.busy_parts.sum()]
-    if study.is_steering() { amounts.push(estimate.busy_steered) }
+    var amounts = estimate.peak_parts + [estimate.peak_parts.sum()]
+    if study.is_steering() { amounts.push(estimate.peak_steered) }
     rates = amounts.map(bytes => mbps(bytes, count, study.contract))
     rows.push([study.name_of(estimate.bought)] + rates)
   }
@@ -183,7 +183,7 @@ fn unsure_blocks(study: Study, spellings: [Text], most: Size) -> Text {
     rows.push([
       spellings[entry.block],
       names.join(", "),
-      mbps(entry.busy_bytes, count, study.contract),
+      mbps(entry.peak_bytes, count, study.contract),
       mbps(entry.own_peak, 1, study.contract),
     ])
   }

@@ -38,7 +38,8 @@ pub fn Study.name_of(self, bought: Combination) -> Text {
   if bought.is_empty() { "none" } else { bought.map(id => @offers[id].name).join("+") }
 }
 
-// The positions of the intervals that are at or above the level that's billed with no offers.
+// The positions of the intervals that are at or above the level that's billed with no offers. The
+// peak traffic is the average over these.
 pub fn Study.busy_intervals(self) -> List<Size> {
   spec billed = @contract.busy_level(@intervals.map(interval => Int(interval.total)))
   claim result == range_list(0, @intervals.size).filter(at => @intervals[at].total >= billed)

@@ -8,8 +8,8 @@ pub data Estimate {
   cost: Money,  // if the upstream carries all that's unsure
   cost_at_best: Money,
   steering_saving: Money,    // how much more `cost` would be if nothing were steered
-  busy_parts: List<i128>,    // each of `Loads.parts`, added up over the busy intervals
-  busy_steered: i128,        // the same for `Loads.steered`
+  peak_parts: List<i128>,    // each of `Loads.parts`, added up over the busy intervals
+  peak_steered: i128,        // the same for `Loads.steered`
   overfull_intervals: Size,  // out of all of them, and not just the busy ones
 }
 
@@ -63,7 +63,7 @@ pub fn Study.estimates(self, have: Combination = []) -> List<Estimate> {
   claim if succeeds {
     every estimate in result {
       @is_peak_traffic(
-        estimate.busy_parts,
+        estimate.peak_parts,
         @busy_intervals(),
         estimate.bought,
         @reroute(estimate.bought),
@@ -104,7 +104,7 @@ fn Study.estimate(self, bought: Combination, busy: [Size]) -> Estimate {
   }
 
   claim if succeeds {
-    @is_peak_traffic(result.busy_parts, busy, bought, @reroute(bought))
+    @is_peak_traffic(result.peak_parts, busy, bought, @reroute(bought))
   }
 
   claim if succeeds and result.overfull_intervals == 0 {
@@ -125,8 +125,8 @@ fn Study.estimate(self, bought: Combination, busy: [Size]) -> Estimate {
     if not @is_steering() { sum_bounds(loads.moves, moved => moved.bytes, 0, 0) }
   }
 
-  busy_parts = add_up_parts(month, busy, @offers.size)
-  proof parts_are_peak_traffic(self, busy_parts, busy, bought, month)
+  peak_parts = add_up_parts(month, busy, @offers.size)
+  proof parts_are_peak_traffic(self, peak_parts, busy, bought, month)
 
   Estimate {
     bought,
@@ -135,8 +135,8 @@ fn Study.estimate(self, bought: Combination, busy: [Size]) -> Estimate {
     cost: billing.total([fees, @contract.charge(billed_level)]),
     cost_at_best: billing.total([fees, @contract.charge(best_level)]),
     steering_saving: @steering_saving(month, billed_level),
-    busy_parts,
-    busy_steered: busy.sum(at => i128(month[at].steered)),
+    peak_parts,
+    peak_steered: busy.sum(at => i128(month[at].steered)),
     overfull_intervals: month.count(loads => loads.is_overfull),
   }
 }

@@ -30,7 +30,7 @@ test "an offer that empties the busy hours leaves other hours to be billed" {
 
   estimates = study_of([(0, single(0))], flows, [255; 3]).estimates()
   expect estimates[0].bought.is_empty() and estimates[0].cost == 1
-  expect estimates[1].cost == 1.05 and estimates[1].busy_parts == [200, 0, 0, 0, 0, 0]
+  expect estimates[1].cost == 1.05 and estimates[1].peak_parts == [200, 0, 0, 0, 0, 0]
 }
 
 // Returns each estimate with the real cost in centavos, as worked out from the real addresses.

@@ -46,10 +46,10 @@ pub spec fn Study.sums_up(self, estimate: Estimate, month: [Loads], busy: [Size]
           == fees + @contract.centavos_for(level)
     })
     and (every at in busy {
-      at < month.size and month[at].exact_parts().size == estimate.busy_parts.size
+      at < month.size and month[at].exact_parts().size == estimate.peak_parts.size
     })
-    and estimate.busy_steered == busy.sum(at => month[at].steered)
-    and every part, bytes in estimate.busy_parts {
+    and estimate.peak_steered == busy.sum(at => month[at].steered)
+    and every part, bytes in estimate.peak_parts {
       bytes == busy.sum(at => month[at].exact_parts()[part])
     }
 }

@@ -5,7 +5,7 @@ part of study
 pub data UnsureBlock {
   block: Size,
   links: List<Link>,
-  busy_bytes: i128,  // added up over the busy intervals
+  peak_bytes: i128,  // added up over the busy intervals
   own_peak: Int,     // its own bytes in one interval, at the billed percentile
 }
 
@@ -35,22 +35,22 @@ pub fn Study.unsure_blocks(self) -> List<UnsureBlock> {
   claim every at in 1..result.size { result[at - 1].is_listed_before(result[at], count) }
 
   busy = @busy_intervals()
-  var busy_bytes = List.filled(@coverage.blocks.size, i128(0))
+  var peak_bytes = List.filled(@coverage.blocks.size, i128(0))
   for at in busy {
-    for sample in @intervals[at].samples { busy_bytes[sample.block] += sample.bytes }
+    for sample in @intervals[at].samples { peak_bytes[sample.block] += sample.bytes }
   }
 
-  peaks = own_peaks(@contract, @intervals, @coverage.blocks.size)
+  own = own_peaks(@contract, @intervals, @coverage.blocks.size)
   blocks = List.filled_by(@coverage.blocks.size, block => {
     links = @links_sharing(block)
-    UnsureBlock { block, links, busy_bytes: busy_bytes[block], own_peak: peaks[block] }
+    UnsureBlock { block, links, peak_bytes: peak_bytes[block], own_peak: own[block] }
   })
 
   blocks.filter(entry => not entry.links.is_empty()).sorted_by(entry => -entry.weight(busy.size))
 }
 
 // The greater of its two rates, as the bytes in `busy` intervals, so that nothing is rounded.
-fn UnsureBlock.weight(self, busy: Size) -> i128 { max(@busy_bytes, i128(@own_peak) * busy) }
+fn UnsureBlock.weight(self, busy: Size) -> i128 { max(@peak_bytes, i128(@own_peak) * busy) }
 
 // Two links that split a block still do without the other offers, so pairs show every split. An
 // offer that's paired with itself is bought alone.
@@ -90,8 +90,8 @@ fn Study.links_sharing(self, block: Size) -> List<Link> {
 }
 
 spec fn UnsureBlock.is_listed_before(self, other: UnsureBlock, busy: Int) -> Bool {
-  own = max(@busy_bytes, @own_peak * busy)
-  others = max(other.busy_bytes, other.own_peak * busy)
+  own = max(@peak_bytes, @own_peak * busy)
+  others = max(other.peak_bytes, other.own_peak * busy)
   own > others or (own == others and @block < other.block)
 }
 
