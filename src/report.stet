@@ -6,7 +6,6 @@ import time { Timestamp }
 import unicode { Align }
 import ./billing { Contract }
 import ./loads { other_parts }
-import ./row_overlaps { find_row_overlap }
 import ./pitfalls
 import ./routes { Combination, Link, OfferId }
 import ./study { Estimate, Study }
@@ -82,11 +81,8 @@ pub fn warnings(study: Study, spellings: [Text]) -> List<Text> {
   )
 }
 
-// One line, if any intervals are missing between the first and the last.
 fn gap_warning(study: Study) -> Text? {
-  count = study.intervals.size
-  span = study.intervals[count - 1].start - study.intervals[0].start
-  missing = span.seconds() / study.contract.interval_seconds + 1 - count
+  missing = pitfalls.skipped_intervals(study.intervals, study.contract.interval_seconds)
   if missing <= 0 { return none }
   skips = "the file skips {missing.with_noun("interval", "intervals")}"
   "Warning: {skips}, which the estimates leave out. Is --interval-seconds right?"
@@ -99,7 +95,7 @@ fn routes_warning(study: Study) -> Text? {
 }
 
 fn row_overlap_warning(study: Study, spellings: [Text]) -> Text? {
-  overlap = try find_row_overlap(study.intervals, study.coverage.blocks)
+  overlap = try pitfalls.find_row_overlap(study.intervals, study.coverage.blocks)
   count = overlap.intervals.with_noun("interval", "intervals")
   example = "{spellings[overlap.block]} at {Timestamp.of(study.intervals[overlap.earliest].start)}"
   "Warning: traffic rows overlap in {count}, and are added up. See {example}."

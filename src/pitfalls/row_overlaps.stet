@@ -1,12 +1,5 @@
-// Finds traffic rows that measure the same addresses twice. They still add up.
-import ./blocks { Block }
-import ./loads { Interval, Sample }
-
-pub data RowOverlap {
-  intervals: Size,  // how many have such rows
-  earliest: Size,   // the position of the first that does
-  block: Size,      // the first measured block that repeats or contains another there
-}
+// Searches for traffic rows that measure the same addresses twice.
+part of pitfalls
 
 // Whether the block has a row, and contains the block of a second row, which may be the same block.
 pub spec fn covers_another(block: Int, samples: [Sample], blocks: [Block]) -> Bool {
@@ -34,33 +27,6 @@ pub spec fn is_first_covering(block: Int, samples: [Sample], blocks: [Block]) ->
 
   covers_another(block, samples, blocks)
     and every earlier in 0..block { not covers_another(earlier, samples, blocks) }
-}
-
-pub fn find_row_overlap(intervals: [Interval], blocks: [Block]) -> RowOverlap? {
-  // **Just the intervals whose rows repeat or nest are counted.**
-  spec count = intervals.count(interval => has_row_overlap(interval.samples, blocks))
-  claim if result is some(overlap) { overlap.intervals == count and count > 0 } else { count == 0 }
-
-  // **The earliest is named,** with the first block that covers another there.
-  claim if result is some(overlap) {
-    overlap.earliest < intervals.size
-      and is_first_covering(overlap.block, intervals[overlap.earliest].samples, blocks)
-      and every at in 0..overlap.earliest { not has_row_overlap(intervals[at].samples, blocks) }
-  }
-
-  containers = containers_of(blocks)
-  var rows = List.filled(blocks.size, 0), found: RowOverlap? = none
-  for at, interval in intervals {
-    block =
-      first_covering(interval.samples, containers, edit rows, proof_only(blocks)) else continue
-    if edit found is some(overlap) {
-      overlap.intervals += 1
-    } else {
-      found = RowOverlap { intervals: 1, earliest: at, block }
-    }
-  }
-
-  found
 }
 
 // For each block, those that contain it, in order, including itself. Blocks nest at most 129 deep.
