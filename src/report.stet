@@ -17,7 +17,7 @@ pub fn summary(study: Study, have: Combination, spellings: [Text], most_unsure: 
 
   // Each of these goes through every traffic row.
   (opening, unsure) = parallel.both_complete(
-    () => period(study, have, spellings),
+    () => opening_lines(study, have, spellings),
     () => unsure_blocks(study, spellings, most_unsure),
   )
 
@@ -54,31 +54,21 @@ fn ledger_rows(study: Study, bought: Combination) -> Text {
   writer.take_text()
 }
 
-fn period(study: Study, have: Combination, spellings: [Text]) -> Text {
+fn opening_lines(study: Study, have: Combination, spellings: [Text]) -> Text {
+  notes = present([have_note(study, have), steering_note(study), ties_note(study)])
+  as_lines([period(study)] + warnings(study, spellings) + notes)
+}
+
+fn period(study: Study) -> Text {
   (count, seconds) = (study.intervals.size, study.contract.interval_seconds)
   (first, last) = (study.intervals[0].start, study.intervals[count - 1].start)
-  var text = "{count.with_noun("interval", "intervals")} of {seconds} s, "
-  text.add("starting from {Timestamp.of(first)} to {Timestamp.of(last)}\n")
-  for warning in warnings(study, spellings) { text.add("{warning}\n") }
-  if not have.is_empty() { text.add("Already connected to {study.name_of(have)}\n") }
-  if study.is_steering() {
-    text.add("Steering the overflow of {study.name_of(study.steerable)}\n")
-  }
-
-  tied = pitfalls.tied_offers(study.coverage.routes, study.offers.size)
-  if not tied.is_empty() {
-    text.add("Where offers advertise the same block, ")
-    text.add("your routers have to prefer them in this order: {offer_names(tied, study)}\n")
-  }
-
-  text
+  starts = "starting from {Timestamp.of(first)} to {Timestamp.of(last)}"
+  "{count.with_noun("interval", "intervals")} of {seconds} s, {starts}"
 }
 
 // A line for each sign that the files may be wrong.
 pub fn warnings(study: Study, spellings: [Text]) -> List<Text> {
-  [gap_warning(study), routes_warning(study), row_overlap_warning(study, spellings)].filter_map(
-    warning => warning
-  )
+  present([gap_warning(study), routes_warning(study), row_overlap_warning(study, spellings)])
 }
 
 fn gap_warning(study: Study) -> Text? {
@@ -101,14 +91,38 @@ fn row_overlap_warning(study: Study, spellings: [Text]) -> Text? {
   "Warning: traffic rows overlap in {count}, and are added up. See {example}."
 }
 
+fn have_note(study: Study, have: Combination) -> Text? {
+  if have.is_empty() { none } else { "Already connected to {study.name_of(have)}" }
+}
+
+fn steering_note(study: Study) -> Text? {
+  if not study.is_steering() { return none }
+  "Steering the overflow of {study.name_of(study.steerable)}"
+}
+
+fn ties_note(study: Study) -> Text? {
+  tied = pitfalls.tied_offers(study.coverage.routes, study.offers.size)
+  if tied.is_empty() { return none }
+  advice = "your routers have to prefer them in this order"
+  "Where offers advertise the same block, {advice}: {offer_names(tied, study)}"
+}
+
 fn offer_names(ids: [OfferId], study: Study) -> Text {
   ids.map(id => study.offers[id].name).join(", ")
 }
 
 fn costs(study: Study, have: Combination, estimates: [Estimate]) -> Text {
-  today = estimates.first_where(estimate => estimate.bought == have)
-    else panic("buying nothing more is one of the combinations")
+  today = todays_estimate(have, estimates)
+  notes = present([range_note(today), overfull_note(estimates)])
+  cost_table(study, today, estimates) + as_lines(notes)
+}
 
+fn todays_estimate(have: Combination, estimates: [Estimate]) -> read Estimate {
+  estimates.first_where(estimate => estimate.bought == have)
+    else panic("buying nothing more is one of the combinations")
+}
+
+fn cost_table(study: Study, today: Estimate, estimates: [Estimate]) -> Text {
   var headings: List<Text> = [
     "offers", "billed Mbps", "upstream", "fees", "total", "sure saving", "at most",
   ]
@@ -132,18 +146,19 @@ fn costs(study: Study, have: Combination, estimates: [Estimate]) -> Text {
   }
 
   billed = "with the upstream billed at percentile {study.contract.percentile}"
-  var text = section("Monthly cost in R$, cheapest first, {billed}", rows)
-  if today.cost_at_best < today.cost {
-    text.add("With unsure traffic, you may pay from {today.cost_at_best} to {today.cost} today. ")
-    text.add("Sure saving is measured from the first, and at most from the second.\n")
-  }
+  section("Monthly cost in R$, cheapest first, {billed}", rows)
+}
 
-  if estimates.any(estimate => estimate.overfull_intervals > 0) {
-    text.add("Overfull counts the intervals in which an offer may get more than its capacity. ")
-    text.add("Routers drop the excess unless you steer it to the upstream.\n")
-  }
+fn range_note(today: Estimate) -> Text? {
+  if today.cost_at_best >= today.cost { return none }
+  "With unsure traffic, you may pay from {today.cost_at_best} to {today.cost} today. "
+    + "Sure saving is measured from the first, and at most from the second."
+}
 
-  text
+fn overfull_note(estimates: [Estimate]) -> Text? {
+  if estimates.all(estimate => estimate.overfull_intervals == 0) { return none }
+  "Overfull counts the intervals in which an offer may get more than its capacity. "
+    + "Routers drop the excess unless you steer it to the upstream."
 }
 
 fn peak_traffic(study: Study, estimates: [Estimate]) -> Text {
@@ -212,3 +227,7 @@ fn mbps(bytes: i128, intervals: Size, contract: Contract) -> Text {
     else panic("a rate is over at least one interval")
   "{tenths / 10}.{tenths % 10}"
 }
+
+fn present(lines: [Text?]) -> List<Text> { lines.filter_map(line => line) }
+
+fn as_lines(lines: [Text]) -> Text { lines.map(line => "{line}\n").join("") }
