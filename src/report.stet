@@ -3,12 +3,11 @@ import cores
 import csv
 import parallel
 import time { Timestamp }
-import unicode { Align }
 import ./billing { Contract }
-import ./loads { other_parts }
 import ./pitfalls
 import ./routes { Combination, Link, OfferId }
 import ./study { Estimate, Study }
+import ./text_table { TextTable }
 
 // `have` is the offers that are already bought, in the file's order. `spellings` has the text of
 // each measured block.
@@ -27,27 +26,34 @@ pub fn summary(study: Study, have: Combination, spellings: [Text], most_unsure: 
 // Prints CSV with the exact bytes on each link, for every interval of every combination that
 // includes `have`.
 pub fn ledger<E>(study: Study, have: Combination, print: fn([u8]) fails E) {
+  columns = TrafficColumn.shown(study.is_steering())
+  var headings: List<Text> = ["offers", "interval"]
+  for offer in study.offers { headings.push(offer.name) }
+  for column in columns { headings.push(column.name) }
   var writer = ledger_writer()
-  writer.write_row(["offers", "interval"] + traffic_columns(study))
+  writer.write_row(headings)
   print(writer.take_text())
 
   // Steering a month is too slow for one core, and the whole ledger is too large to hold.
   combinations = study.combinations(have)
   for batch in combinations.chunks(cores.count()) {
-    for rows in cores.map(batch, bought => ledger_rows(study, bought)) { print(rows) }
+    for rows in cores.map(batch, bought => ledger_rows(study, bought, columns)) { print(rows) }
   }
 }
 
 fn ledger_writer() -> csv.Writer { csv.Writer.for_people(',', line_ending: :lf) }
 
-fn ledger_rows(study: Study, bought: Combination) -> Text {
+fn ledger_rows(study: Study, bought: Combination, columns: [TrafficColumn]) -> Text {
   var writer = ledger_writer()
   name = study.name_of(bought)
   for at, loads in study.reroute(bought) {
-    interval = study.intervals[at]
-    parts = loads.parts().map(bytes => "{bytes}")
-    var row = [name, "{Timestamp.of(interval.start)}"] + parts + ["{interval.total}"]
-    if study.is_steering() { row.push("{loads.steered}") }
+    (interval, parts) = (study.intervals[at], loads.parts())
+    var row: List<Text> = [name, "{Timestamp.of(interval.start)}"]
+    for bytes in loads.carried { row.push("{bytes}") }
+    for column in columns {
+      row.push("{bytes_under(column, parts, interval.total, loads.steered)}")
+    }
+
     writer.write_row(row)
   }
 
@@ -123,30 +129,26 @@ fn todays_estimate(have: Combination, estimates: [Estimate]) -> read Estimate {
 }
 
 fn cost_table(study: Study, today: Estimate, estimates: [Estimate]) -> Text {
-  var headings: List<Text> = [
-    "offers", "billed Mbps", "upstream", "fees", "total", "sure saving", "at most",
-  ]
-  if study.is_steering() { headings.push("from steering") }
-
-  var rows: List<List<Text>> = [headings + ["overfull"]]
-  for estimate in estimates {
-    saving = estimate.saving_over(today)
-    var row: List<Text> = [
-      study.name_of(estimate.bought),
-      mbps(study.contract.invoiced_bytes(estimate.billed_level), 1, study.contract),
-      "{estimate.cost - estimate.fees}",
-      "{estimate.fees}",
-      "{estimate.cost}",
-      "{saving.sure}",
-      "{saving.at_most}",
-    ]
-
-    if study.is_steering() { row.push("{estimate.steering_saving}") }
-    rows.push(row + ["{estimate.overfull_intervals}"])
+  contract = study.contract
+  var sheet = TextTable(estimates)
+  sheet.add_labels("offers", row => study.name_of(row.bought))
+  sheet.add_numbers(
+    "billed Mbps",
+    row => mbps(contract.invoiced_bytes(row.billed_level), 1, contract),
+  )
+  sheet.add_numbers("upstream", row => "{row.cost - row.fees}")
+  sheet.add_numbers("fees", row => "{row.fees}")
+  sheet.add_numbers("total", row => "{row.cost}")
+  sheet.add_numbers("sure saving", row => "{row.saving_over(today).sure}")
+  sheet.add_numbers("at most", row => "{row.saving_over(today).at_most}")
+  if study.is_steering() {
+    sheet.add_numbers("from steering", row => "{row.steering_saving}")
   }
 
-  billed = "with the upstream billed at percentile {study.contract.percentile}"
-  section("Monthly cost in R$, cheapest first, {billed}", rows)
+  sheet.add_numbers("overfull", row => "{row.overfull_intervals}")
+
+  billed = "with the upstream billed at percentile {contract.percentile}"
+  sheet.titled("Monthly cost in R$, cheapest first, {billed}")
 }
 
 fn range_note(today: Estimate) -> Text? {
@@ -163,24 +165,47 @@ fn overfull_note(estimates: [Estimate]) -> Text? {
 
 fn peak_traffic(study: Study, estimates: [Estimate]) -> Text {
   count = study.busy_intervals().size
-  var rows: List<List<Text>> = [["offers"] + traffic_columns(study)]
-  for estimate in estimates {
-    var amounts = estimate.peak_parts + [estimate.peak_parts.sum()]
-    if study.is_steering() { amounts.push(estimate.peak_steered) }
-    rates = amounts.map(bytes => mbps(bytes, count, study.contract))
-    rows.push([study.name_of(estimate.bought)] + rates)
+  var sheet = TextTable(estimates)
+  sheet.add_labels("offers", row => study.name_of(row.bought))
+  for id, offer in study.offers {
+    sheet.add_numbers(offer.name, row => mbps(row.peak_parts[id], count, study.contract))
   }
 
-  section(
-    "Peak traffic in Mbps, averaged over the {count.with_noun("busiest interval", "busiest intervals")}",
-    rows,
-  )
+  for column in TrafficColumn.shown(study.is_steering()) {
+    sheet.add_numbers(column.name, row => {
+      bytes = bytes_under(column, row.peak_parts, row.peak_parts.sum(), row.peak_steered)
+      mbps(bytes, count, study.contract)
+    })
+  }
+
+  busiest = count.with_noun("busiest interval", "busiest intervals")
+  sheet.titled("Peak traffic in Mbps, averaged over the {busiest}")
 }
 
-fn traffic_columns(study: Study) -> List<Text> {
-  var names = study.offers.map(offer => offer.name) + other_parts + ["total"]
-  if study.is_steering() { names.push("steered") }
-  names
+// The columns that follow the offers' in the peak table and the ledger, in order. A case's name is
+// its heading.
+table TrafficColumn | needs_steering: Bool {
+  upstream          | false
+  overflow          | false
+  unsure            | false
+  total             | false
+  steered           | true
+}
+
+fn TrafficColumn.shown(is_steering: Bool) -> List<TrafficColumn> {
+  TrafficColumn.all.filter(column => is_steering or not column.needs_steering)
+}
+
+// A cell of the peak table or the ledger. `parts` are in the order of `Loads.parts`.
+fn bytes_under<N: Plain>(column: TrafficColumn, parts: [N], total: N, steered: N) -> N {
+  [.., upstream, overflow, unsure] = parts else panic("three parts follow the offers'")
+  match column {
+    :upstream => upstream
+    :overflow => overflow
+    :unsure => unsure
+    :total => total
+    :steered => steered
+  }
 }
 
 fn unsure_blocks(study: Study, spellings: [Text], most: Size) -> Text {
@@ -188,19 +213,13 @@ fn unsure_blocks(study: Study, spellings: [Text], most: Size) -> Text {
   if unsure.is_empty() { return "Every measured block can be assigned confidently.\n" }
 
   count = study.busy_intervals().size
-  var rows: List<List<Text>> = [["block", "may go to", "peak Mbps", "own peak Mbps"]]
-  for entry in unsure.first_items(most) {
-    names = entry.links.sorted_by(link => link.rank()).map(link => link_name(link, study))
-    rows.push([
-      spellings[entry.block],
-      names.join(", "),
-      mbps(entry.peak_bytes, count, study.contract),
-      mbps(entry.own_peak, 1, study.contract),
-    ])
-  }
+  var sheet = TextTable(unsure.first_items(most))
+  sheet.add_labels("block", row => spellings[row.block])
+  sheet.add_labels("may go to", row => link_names(row.links, study))
+  sheet.add_numbers("peak Mbps", row => mbps(row.peak_bytes, count, study.contract))
+  sheet.add_numbers("own peak Mbps", row => mbps(row.own_peak, 1, study.contract))
 
-  var text =
-    section("Unsure blocks, which at least one combination splits between links", rows, labels: 2)
+  var text = sheet.titled("Unsure blocks, which at least one combination splits between links")
   if unsure.size > most {
     text.add("and {unsure.size - most} more, which --unsure {unsure.size} lists too\n")
   }
@@ -208,17 +227,15 @@ fn unsure_blocks(study: Study, spellings: [Text], most: Size) -> Text {
   text
 }
 
+fn link_names(links: [Link], study: Study) -> Text {
+  links.sorted_by(link => link.rank()).map(link => link_name(link, study)).join(", ")
+}
+
 fn link_name(link: Link, study: Study) -> Text {
   match link {
     :offer(id) => study.offers[id].name
     :upstream => "upstream"
   }
-}
-
-// The first row has the headings. The first `labels` columns are words, and the rest are numbers.
-fn section(title: Str, rows: [List<Text>], labels: Int = 1) -> Text {
-  alignments = List.filled_by(rows[0].size, at => if at < labels { Align.left } else { :right })
-  "{title}\n{unicode.format_table(rows, alignments)}"
 }
 
 // The average rate of `bytes` over that many intervals, to the nearest tenth.
