@@ -5,10 +5,11 @@ import io
 import time
 import ./billing { Contract, Mbps, Money, Reais }
 import ./blocks { Block }
-import ./loads { ByteCount, Interval, Sample, other_parts }
+import ./loads { ByteCount, Interval, Sample }
 import ./offer_set { max_offers }
 import ./routes { Link, OfferId, Route }
 import ./study { Offer }
+import ./words { is_reserved, upstream_name }
 
 pub data InvalidInput { message: Text }
 
@@ -76,11 +77,7 @@ fn check_name(name: Str, is_steering: Bool) {
     fail invalid("a name can't be empty, or have a + or a control character")
   }
 
-  if other_parts.has(name)
-      or name is "none" | "offers" | "interval" | "total"
-      or (is_steering and name == "steered") {
-    fail invalid("the name \"{name}\" is reserved")
-  }
+  if is_reserved(name, is_steering) { fail invalid("the name \"{name}\" is reserved") }
 }
 
 data RouteRow { link: Text, block: Text }
@@ -96,7 +93,7 @@ pub fn read_routes(path: Path, offers: [Offer]) -> List<Route> {
 }
 
 fn link_named(name: Str, offers: [Offer]) -> Link {
-  if name == "upstream" { :upstream } else { :offer(offer_named(name, offers)) }
+  if name == upstream_name { :upstream } else { :offer(offer_named(name, offers)) }
 }
 
 fn offer_named(name: Str, offers: [Offer]) -> OfferId {

@@ -46,8 +46,8 @@ pub fn Loads.parts(self) -> List<Int> { @carried + [@upstream, @overflow, @unsur
 // The same for claims, which can't call code that builds a list from inside a sum.
 pub spec fn Loads.exact_parts(self) -> [Int] { @carried + [@upstream, @overflow, @unsure] }
 
-// The names of the parts that follow the offers'.
-pub const other_parts: List<Text> = ["upstream", "overflow", "unsure"]
+// How many parts follow the offers'.
+pub const other_part_count = 3
 
 pub spec fn Loads.left_over(self) -> Int { @upstream + @overflow + @unsure }
 

@@ -8,6 +8,7 @@ import ./pitfalls
 import ./routes { Combination, Link, OfferId }
 import ./study { Estimate, Study }
 import ./text_table { TextTable }
+import ./words { Label, TrafficColumn, upstream_name }
 
 // `have` is the offers that are already bought, in the file's order. `spellings` has the text of
 // each measured block.
@@ -27,7 +28,7 @@ pub fn summary(study: Study, have: Combination, spellings: [Text], most_unsure: 
 // includes `have`.
 pub fn ledger<E>(study: Study, have: Combination, print: fn([u8]) fails E) {
   columns = TrafficColumn.shown(study.is_steering())
-  var headings: List<Text> = ["offers", "interval"]
+  var headings: List<Text> = [Label.offers.text, Label.interval.text]
   for offer in study.offers { headings.push(offer.name) }
   for column in columns { headings.push(column.name) }
   var writer = ledger_writer()
@@ -45,7 +46,7 @@ fn ledger_writer() -> csv.Writer { csv.Writer.for_people(',', line_ending: :lf) 
 
 fn ledger_rows(study: Study, bought: Combination, columns: [TrafficColumn]) -> Text {
   var writer = ledger_writer()
-  name = study.name_of(bought)
+  name = name_of(bought, study)
   for at, loads in study.reroute(bought) {
     (interval, parts) = (study.intervals[at], loads.parts())
     var row: List<Text> = [name, "{Timestamp.of(interval.start)}"]
@@ -98,12 +99,12 @@ fn row_overlap_warning(study: Study, spellings: [Text]) -> Text? {
 }
 
 fn have_note(study: Study, have: Combination) -> Text? {
-  if have.is_empty() { none } else { "Already connected to {study.name_of(have)}" }
+  if have.is_empty() { none } else { "Already connected to {name_of(have, study)}" }
 }
 
 fn steering_note(study: Study) -> Text? {
   if not study.is_steering() { return none }
-  "Steering the overflow of {study.name_of(study.steerable)}"
+  "Steering the overflow of {name_of(study.steerable, study)}"
 }
 
 fn ties_note(study: Study) -> Text? {
@@ -111,10 +112,6 @@ fn ties_note(study: Study) -> Text? {
   if tied.is_empty() { return none }
   advice = "your routers have to prefer them in this order"
   "Where offers advertise the same block, {advice}: {offer_names(tied, study)}"
-}
-
-fn offer_names(ids: [OfferId], study: Study) -> Text {
-  ids.map(id => study.offers[id].name).join(", ")
 }
 
 fn costs(study: Study, have: Combination, estimates: [Estimate]) -> Text {
@@ -131,7 +128,7 @@ fn todays_estimate(have: Combination, estimates: [Estimate]) -> read Estimate {
 fn cost_table(study: Study, today: Estimate, estimates: [Estimate]) -> Text {
   contract = study.contract
   var sheet = TextTable(estimates)
-  sheet.add_labels("offers", row => study.name_of(row.bought))
+  sheet.add_labels(Label.offers.text, row => name_of(row.bought, study))
   sheet.add_numbers(
     "billed Mbps",
     row => mbps(contract.invoiced_bytes(row.billed_level), 1, contract),
@@ -166,7 +163,7 @@ fn overfull_note(estimates: [Estimate]) -> Text? {
 fn peak_traffic(study: Study, estimates: [Estimate]) -> Text {
   count = study.busy_intervals().size
   var sheet = TextTable(estimates)
-  sheet.add_labels("offers", row => study.name_of(row.bought))
+  sheet.add_labels(Label.offers.text, row => name_of(row.bought, study))
   for id, offer in study.offers {
     sheet.add_numbers(offer.name, row => mbps(row.peak_parts[id], count, study.contract))
   }
@@ -180,20 +177,6 @@ fn peak_traffic(study: Study, estimates: [Estimate]) -> Text {
 
   busiest = count.with_noun("busiest interval", "busiest intervals")
   sheet.titled("Peak traffic in Mbps, averaged over the {busiest}")
-}
-
-// The columns that follow the offers' in the peak table and the ledger, in order. A case's name is
-// its heading.
-table TrafficColumn | needs_steering: Bool {
-  upstream          | false
-  overflow          | false
-  unsure            | false
-  total             | false
-  steered           | true
-}
-
-fn TrafficColumn.shown(is_steering: Bool) -> List<TrafficColumn> {
-  TrafficColumn.all.filter(column => is_steering or not column.needs_steering)
 }
 
 // A cell of the peak table or the ledger. `parts` are in the order of `Loads.parts`.
@@ -227,6 +210,15 @@ fn unsure_blocks(study: Study, spellings: [Text], most: Size) -> Text {
   text
 }
 
+fn name_of(bought: Combination, study: Study) -> Text {
+  if bought.is_empty() { return Label.no_offers.text }
+  bought.map(id => study.offers[id].name).join("+")
+}
+
+fn offer_names(ids: [OfferId], study: Study) -> Text {
+  ids.map(id => study.offers[id].name).join(", ")
+}
+
 fn link_names(links: [Link], study: Study) -> Text {
   links.sorted_by(link => link.rank()).map(link => link_name(link, study)).join(", ")
 }
@@ -234,7 +226,7 @@ fn link_names(links: [Link], study: Study) -> Text {
 fn link_name(link: Link, study: Study) -> Text {
   match link {
     :offer(id) => study.offers[id].name
-    :upstream => "upstream"
+    :upstream => upstream_name
   }
 }
 

@@ -8,7 +8,9 @@ part study/unsure_blocks, proofs/unsure_blocks
 import cores
 import ./billing { Contract, Money, Reais }
 import ./coverage { Coverage, Destination }
-import ./loads { ByteCount, Interval, Loads, bytes_in, other_parts, possible_bytes, sure_bytes }
+import ./loads {
+  ByteCount, Interval, Loads, bytes_in, other_part_count, possible_bytes, sure_bytes,
+}
 import ./own_peaks { own_levels, own_peaks }
 import ./pools { Pools }
 import ./real_traffic {
@@ -33,10 +35,6 @@ pub data Study {
 } where intervals.size > 0
 
 pub fn Study.is_steering(self) -> Bool { not @steerable.is_empty() }
-
-pub fn Study.name_of(self, bought: Combination) -> Text {
-  if bought.is_empty() { "none" } else { bought.map(id => @offers[id].name).join("+") }
-}
 
 // The positions of the intervals that are at or above the level that's billed with no offers. The
 // peak traffic is the average over these.

@@ -1,6 +1,6 @@
 // Wrong files and options, and the exit codes.
 import server/scenarios { CommandResult, run_command, start_command, write_file }
-import ../main { Files, offer, row, run_with, usual_files, with_files }
+import ../main { Files, offer, printed_lines, row, run_with, usual_files, with_files }
 
 test "a block in mixed forms is refused, with its file and line" with scenarios {
   mixed = row("23:00", "::ffff:10.0.0.0/120", mbps: 0, extra_bytes: 1)
@@ -22,9 +22,29 @@ test "an IPv4 block inside IPv6 is never corrected to an IPv6 block" with scenar
     == CommandResult { exit_code: 1, stderr: "peering: routes: line 2: {problem}\n" }
 }
 
+fn with_offer_named(name: Str) -> Files {
+  Files { ..usual_files, offers: usual_files.offers + [offer(name, reais: 1, mbps: 1)] }
+}
+
+test "the report's own words are reserved, but not the cost table's other headings" with scenarios {
+  name = each("none", "offers", "interval", "upstream", "overflow", "unsure", "total")
+  stderr = "peering: offers: line 4: the name \"{name}\" is reserved\n"
+  expect with_offer_named(name).run() == CommandResult { exit_code: 1, stderr }
+  expect with_offer_named(each("fees", "overfull", "no_offers")).run().exit_code == 0
+}
+
+test "no offer can share a heading with another column of the ledger or the peak table"
+    with scenarios {
+  options = each("", "--steer wide")
+  ledger = printed_lines(usual_files.run("{options} --ledger"))[0]
+  peak = printed_lines(usual_files.run(options)).first_where(line => line.contains("wide narrow"))
+  for heading in "{ledger} {try peak}".replace(",", " ").words() {
+    expect with_offer_named(heading).run(options).exit_code == 1
+  }
+}
+
 test "the name steered is only reserved with --steer" with scenarios {
-  steered = offer("steered", reais: 1, mbps: 1)
-  files = Files { ..usual_files, offers: usual_files.offers + [steered] }
+  files = with_offer_named("steered")
   stderr = "peering: offers: line 4: the name \"steered\" is reserved\n"
   expect files.run().exit_code == 0
   expect files.run("--steer wide") == CommandResult { exit_code: 1, stderr }

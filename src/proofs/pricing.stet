@@ -53,7 +53,7 @@ proof fn parts_are_peak_traffic(
   bought: Combination,
   month: [Loads],
 ) {
-  require parts.size == study.offers.size + other_parts.size
+  require parts.size == study.offers.size + other_part_count
   require every at in busy {
     at < month.size
       and study.is_shared_out(month[at], at, bought)

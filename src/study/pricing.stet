@@ -163,11 +163,11 @@ fn Study.steering_saving(self, month: [Loads], billed_level: Int) -> Money {
 
 fn add_up_parts(month: [Loads], busy: [Size], offers: Size) -> List<i128> {
   proved require every loads in month { loads.carried.size == offers }
-  claim result.size == offers + other_parts.size and every at in busy { at < month.size }
+  claim result.size == offers + other_part_count and every at in busy { at < month.size }
   claim every part, bytes in result { bytes == busy.sum(at => month[at].exact_parts()[part]) }
   claim result.sum() == busy.sum(at => month[at].exact_parts().sum())
 
-  var sums = List.filled(offers + other_parts.size, i128(0))
+  var sums = List.filled(offers + other_part_count, i128(0))
   for done, at in busy {
     invariant sums.sum() == busy[..done].sum(earlier => month[earlier].exact_parts().sum())
 

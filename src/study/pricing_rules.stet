@@ -16,7 +16,7 @@ pub spec fn Study.is_peak_traffic(
 ) -> Bool {
   opaque
 
-  parts.size == @offers.size + other_parts.size
+  parts.size == @offers.size + other_part_count
     and (every at in busy { at < @intervals.size and at < month.size })
     and parts.sum() == busy.sum(at => @intervals[at].total)
     and every id, offer in @offers {
