@@ -107,7 +107,58 @@ pub fn Interval.reroute(
     and result.overflow >= 0
     and 0 <= result.unsure_that_fits <= result.unsure
 
-  var sure = List.filled(capacities.size, 0), possible = List.filled(capacities.size, 0)
+  var routed = @add_up_by_destination(destinations, capacities.size)
+
+  // Each offer is sent its sure traffic, less what it sheds or plus what it receives.
+  var sent = take routed.sure
+  prove room == range_list(0, sent.size).map(id => capacities[id] - sent[id])
+  moves = pools.move_overflow(@samples, edit sent, capacities)
+  prove every id, capacity in capacities {
+    sent[id] >= 0
+      and min(capacity, sent[id])
+        == min(capacity, sure_bytes(@samples, destinations, id)) + received(moves, id)
+  }
+
+  is_overfull = is_any_overfull(sent, routed.possible, capacities)
+  (carried, overflow) = fit(sent, capacities)
+  unsure_that_fits = most_that_fits(routed.unsure, routed.possible, carried, capacities)
+  Loads {
+    carried,
+    upstream: routed.upstream,
+    overflow,
+    unsure: routed.unsure,
+    unsure_that_fits,
+    steered: moves.sum(moved => Int(moved.bytes)),
+    is_overfull,
+    moves: proof_only(moves),
+  }
+}
+
+// Where the routes send an interval's bytes, before any steering and whatever the capacities.
+data Routed {
+  sure: List<Int>,      // for each offer, in the blocks that are wholly its own
+  possible: List<Int>,  // for each offer, in the split blocks that it has a part of
+  upstream: Int,
+  unsure: Int,
+}
+
+fn Interval.add_up_by_destination(self, destinations: [Destination], offers: Size) -> Routed {
+  claim result.sure.sum() + result.upstream + result.unsure == @total
+  claim result.sure.size == offers and every id, bytes in result.sure {
+    bytes >= 0 and bytes == sure_bytes(@samples, destinations, id)
+  }
+
+  claim result.possible.size == offers and every id, bytes in result.possible {
+    bytes >= 0 and bytes == possible_bytes(@samples, destinations, id)
+  }
+
+  claim result.upstream
+    == bytes_in(@samples, block => destinations.get(block) is some(:sure(:upstream)))
+  claim result.unsure == bytes_in(@samples, block => destinations.get(block) is some(:unsure(_)))
+  claim result.upstream >= 0 and result.unsure >= 0
+  claim every sample in @samples { sample.block < destinations.size }
+
+  var sure = List.filled(offers, 0), possible = List.filled(offers, 0)
   var upstream = 0, unsure = 0
   for at, sample in @samples {
     invariant sure.sum() + upstream + unsure == @samples[..at].sum(done => done.bytes)
@@ -136,37 +187,53 @@ pub fn Interval.reroute(
     }
   }
 
-  prove room == range_list(0, sure.size).map(id => capacities[id] - sure[id])
-  moves = pools.move_overflow(@samples, edit sure, capacities)
-  prove every id, capacity in capacities {
-    sure[id] >= 0
-      and min(capacity, sure[id])
-        == min(capacity, sure_bytes(@samples, destinations, id)) + received(moves, id)
-  }
+  Routed { sure, possible, upstream, unsure }
+}
 
-  var carried = List<Int>(), overflow = 0, unsure_that_fits = 0, is_overfull = false
+// The worst case, in which an offer gets all of the unsure bytes that it may.
+fn is_any_overfull(sent: [Int], possible: [Int], capacities: [ByteCount]) -> Bool {
+  proved require sent.size == capacities.size and possible.size == capacities.size
+
+  any id, capacity in capacities { sent[id] + possible[id] > capacity }
+}
+
+// Returns what each offer carries of the bytes that it's sent, and the overflow of them all. The
+// list is reused, since this runs for every interval of every combination.
+fn fit(take sent: List<Int>, capacities: [ByteCount]) -> (List<Int>, Int) {
+  proved require sent.size == capacities.size
+  claim result.0.size == capacities.size
+  claim every id, carried in result.0 { carried == min(capacities[id], (old sent)[id]) }
+  claim result.1 >= 0 and result.0.sum() + result.1 == (old sent).sum()
+
+  var carried = take sent, overflow = 0
   for id, capacity in capacities {
-    invariant carried.size == id and carried.sum() + overflow == sure[..id].sum()
-    invariant is_overfull == any done in 0..id { sure[done] + possible[done] > capacities[done] }
+    invariant carried.sum() + overflow == (old sent).sum()
 
-    fitting = min(capacity, sure[id])
-    carried.push(fitting)
-    overflow += sure[id] - fitting
-    unsure_that_fits += min(min(possible[id], capacity - fitting), unsure - unsure_that_fits)
-    if sure[id] + possible[id] > capacity { is_overfull = true }
+    fitting = min(capacity, carried[id])
+    overflow += carried[id] - fitting
+    carried[id] = fitting
   }
 
-  steered = moves.sum(moved => Int(moved.bytes))
-  Loads {
-    carried,
-    upstream,
-    overflow,
-    unsure,
-    unsure_that_fits,
-    steered,
-    is_overfull,
-    moves: proof_only(moves),
+  (carried, overflow)
+}
+
+// The best case, in which each offer fills its spare room with the unsure bytes that it may get.
+fn most_that_fits(unsure: Int, possible: [Int], carried: [Int], capacities: [ByteCount]) -> Int {
+  proved require unsure >= 0
+    and possible.size == capacities.size
+    and carried.size == capacities.size
+  proved require every id, capacity in capacities { possible[id] >= 0 and carried[id] <= capacity }
+  claim result == min(unsure, range_list(0, capacities.size)
+    .sum(id => { min(possible[id], capacities[id] - carried[id]) }))
+  claim result >= 0
+
+  var left = unsure
+  for id, capacity in capacities {
+    usable_room = min(possible[id], capacity - carried[id])
+    left -= min(usable_room, left)
   }
+
+  unsure - left
 }
 
 // The bytes in the measured blocks that pass the test.
