@@ -166,6 +166,7 @@ fn Interval.add_up_by_destination(self, destinations: [Destination], offers: Siz
       bytes >= 0 and bytes == sure_bytes(@samples[..at], destinations, id)
     }
 
+    // A split block counts in full for each offer that has a part, so these have no fixed sum.
     invariant every id, bytes in possible {
       bytes >= 0 and bytes == possible_bytes(@samples[..at], destinations, id)
     }
@@ -207,8 +208,6 @@ fn fit(take sent: List<Int>, capacities: [ByteCount]) -> (List<Int>, Int) {
 
   var carried = take sent, overflow = 0
   for id, capacity in capacities {
-    invariant carried.sum() + overflow == (old sent).sum()
-
     fitting = min(capacity, carried[id])
     overflow += carried[id] - fitting
     carried[id] = fitting

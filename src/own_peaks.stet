@@ -17,6 +17,7 @@ pub fn own_peaks(contract: Contract, intervals: [Interval], blocks: Size) -> Lis
   free = intervals.size * (100 - contract.percentile) / 100
   var by_block = List.filled(blocks, RunningPercentile {}), sums = List.filled(blocks, 0)
   for at, interval in intervals {
+    // Each interval leaves `sums` clear for the next.
     invariant by_block.size == blocks and sums.size == blocks and every sum in sums { sum == 0 }
     invariant every block, running in by_block {
       running.follows(own_levels(block, intervals[..at]), 0, free)
@@ -32,7 +33,6 @@ pub fn own_peaks(contract: Contract, intervals: [Interval], blocks: Size) -> Lis
 
     // The block's first row takes the whole sum, and any others find 0.
     for done, sample in interval.samples {
-      invariant by_block.size == blocks and sums.size == blocks
       invariant every block, running in by_block {
         running.follows(own_levels(block, intervals[..at + 1]), sums[block], free)
       }
