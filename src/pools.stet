@@ -41,23 +41,24 @@ pub fn Pools.new(by_block: [Pool?]) -> Pools {
   Pools { distinct: found.keys(), positions }
 }
 
-// Takes what can be steered out of its owner's sure traffic, and adds it to its receiver's.
+// `sent` starts as each offer's sure traffic. What can be steered is taken from its owner's, and
+// added to its receiver's.
 pub fn Pools.move_overflow(
   self,
   samples: [Sample],
-  edit sure: List<Int>,
+  edit sent: List<Int>,
   capacities: [ByteCount],
 ) -> List<Parcel> {
-  proved require sure.size == capacities.size
+  proved require sent.size == capacities.size
 
   claim is_best(
     result,
-    range_list(0, sure.size).map(id => capacities[id] - (old sure)[id]),
+    range_list(0, sent.size).map(id => capacities[id] - (old sent)[id]),
     pool => @supply(samples, pool),
   )
-  claim sure.sum() == (old sure).sum()
-  claim every id, bytes in sure {
-    bytes == (old sure)[id] - shed(result, id) + received(result, id)
+  claim sent.sum() == (old sent).sum()
+  claim every id, bytes in sent {
+    bytes == (old sent)[id] - shed(result, id) + received(result, id)
   }
 
   if @distinct.is_empty() {
@@ -72,16 +73,16 @@ pub fn Pools.move_overflow(
     return []
   }
 
-  room = List.filled_by(sure.size, id => capacities[id] - sure[id])
-  prove room == range_list(0, sure.size).map(id => capacities[id] - sure[id])
+  room = List.filled_by(sent.size, id => capacities[id] - sent[id])
+  prove room == range_list(0, sent.size).map(id => capacities[id] - sent[id])
   moves = steer(@parcels(samples), room)
   for done, moved in moves {
-    invariant every id, bytes in sure {
-      bytes == (old sure)[id] - shed(moves[..done], id) + received(moves[..done], id)
+    invariant every id, bytes in sent {
+      bytes == (old sent)[id] - shed(moves[..done], id) + received(moves[..done], id)
     }
 
-    sure[moved.pool.owner] -= moved.bytes
-    sure[moved.holder] += moved.bytes
+    sent[moved.pool.owner] -= moved.bytes
+    sent[moved.holder] += moved.bytes
   }
 
   moves
