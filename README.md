@@ -1,9 +1,26 @@
 # Which Peering Pays Off
 
-Estimates how much of a small provider's peak traffic each direct connection would carry, and what each combination of up to 12 offers would cost a month, without counting overlapping offers twice.
+This command helps a small fiber provider decide which direct connections to other networks are worth buying.
+
+The provider pays an **upstream**, which is a larger network that reaches the whole internet. The upstream measures the traffic in short intervals, ignores the busiest few, and bills the month at the highest rate that's left. That's usually the 95th percentile.
+
+An **offer** is a direct connection that the provider could buy, such as a port at an exchange or a link to a video service. It has a monthly price and a capacity, and only reaches the **blocks** of addresses that the other network advertises on it. Offers often reach the same addresses, so their savings can't just be added up.
+
+The command takes the traffic that you've measured, and routes it again under every combination of the offers. It prints what each combination would cost a month, how much of the peak traffic each connection would carry, and which traffic it can't assign confidently.
+
+## The files to prepare
+You need three CSV files, and sample/ has an example of each. A file's first line names its columns, which may be in any order.
+
+| File | Columns | Each row is | Example |
+|-|-|-|-|
+| OFFERS | `name,monthly_price,capacity_mbps` | An offer, with its price in reais and its capacity in whole Mbps. | `video,900.00,3000` |
+| ROUTES | `link,block` | An IPv4 or IPv6 block that the named offer advertises, or that `upstream` does. | `video,198.51.100.0/24` |
+| TRAFFIC | `interval,block,bytes` | The bytes that you measured for a remote block, in the interval that starts at an RFC 3339 time. | `2026-11-03T20:05:00-03:00,198.51.100.0/24,3750000000` |
+
+Each address goes to the link that advertises the most specific block for it. The upstream reaches everything without being listed. But if your routers take its full table, list that too, since its more specific blocks win.
 
 ## Running it
-Building needs Go 1.23 or later and a C compiler, since the blocks are parsed by Go's net/netip (src/netip.go). Keep the folder peering.foreign beside the program.
+Building needs Go 1.23 or later and a C compiler, since the blocks are parsed by Go's net/netip (src/netip.go). Keep the folder peering.foreign beside the program. These commands build it, and run it on the sample's day of hourly traffic, with an upstream that charges R$ 1.50 for each Mbps:
 
     stet build -o tmp/peering
     tmp/peering sample/offers.csv sample/routes.csv sample/traffic.csv --price 1.50 --interval-seconds 3600
@@ -40,18 +57,7 @@ block            may go to           peak Mbps  own peak Mbps
 198.18.192.0/18  exchange, upstream      245.0          240.0
 ```
 
-- **Billed Mbps** is the upstream's rate at the percentile, or the commit if that's more.
-- **Unsure** traffic is in a measured block that the routes split between links. The total and the **sure saving** suppose that the upstream carries all of it. Measuring those blocks in smaller parts settles it.
-- **Own peak** is an unsure block's own rate at the billed percentile, over all the file's intervals. It can set the bill once an offer has emptied the busiest ones, so the list is ordered by the greater of each block's two rates.
-- **At most** is a ceiling on the saving, if the unsure traffic used the spare room of the offers that may get it.
-- **Overflow** is routed to an offer that has no room for it, and is billed as upstream traffic.
-- **Overfull** counts the intervals, out of all those in the file, in which some offer may get more than its capacity: its sure traffic, plus all the unsure traffic that may go to it. Check it before you buy, since the overflow column only averages the busiest intervals.
-
-| File | Columns | Each row is |
-|-|-|-|
-| OFFERS | `name,monthly_price,capacity_mbps` | A connection that you could buy. |
-| ROUTES | `link,block` | A block that the named offer advertises, or that `upstream` does. The upstream reaches everything anyway, but if your routers take its full table, list that too, since its more specific blocks win. |
-| TRAFFIC | `interval,block,bytes` | The bytes for a remote block, in the interval that starts at an RFC 3339 time. |
+Here the cheapest choice is to buy the exchange and the video link, which saves at least R$ 3,228 a month.
 
 | Option | Meaning | Default |
 |-|-|-|
@@ -66,18 +72,28 @@ block            may go to           peak Mbps  own peak Mbps
 
 It exits with 1 for wrong data, 2 for a wrong option or a file that can't be read, and 3 if output was lost. A closed pipe ends it with 141.
 
-A month of five-minute totals for 2,000 blocks, against a million routes, took 1.1 GB on four cores, and 11 seconds with 5 offers or 97 with 12.
+## Reading the report
+The first table has the cost of each combination, and `none` is the one with no offers.
+- **Billed Mbps** is the upstream's rate at the percentile, or the commit if that's more.
+- The **total** is the upstream's charge for that rate, plus the offers' fees.
+- The total and the **sure saving** suppose that the upstream carries all of the **unsure** traffic. That's the traffic of any measured block that the routes split between links, since nobody knows which part of the block it was in. Measuring those blocks in smaller parts settles it.
+- **At most** is a ceiling on the saving, if the unsure traffic used the spare room of the offers that may get it.
+- **Overfull** counts the intervals, out of all those in the file, in which some offer may get more than its capacity. An offer may get its sure traffic, plus all the unsure traffic that may go to it. Check this count before you buy, since the second table only averages the busiest intervals.
 
-## When the report could mislead
-The summary opens with these warnings, in this order. They change no figure, and the exit code stays 0.
+The second table shows where the **peak traffic** would go. That's the average over the busiest intervals, which are those at or above the level that's billed with no offers. **Overflow** is routed to an offer that has no room for it, and is billed as upstream traffic.
+
+The third table lists the unsure blocks. **Peak Mbps** is a block's average over those same intervals. Its **own peak** is its own rate at the billed percentile, over all the file's intervals. That can set the bill once an offer has emptied the busiest ones, so the list is ordered by the greater of each block's two rates.
+
+### Warnings
+The summary's first line gives the period that was measured. These warnings follow it, in this order. They change no figure, and the exit code stays 0.
 - **The file skips intervals,** which the estimates leave out.
-- **No routes are listed for an offer.** It then seems to carry nothing, so another offer may seem to save what it already carries. **Other missing routes go unnoticed, including the upstream's,** and can make a saving look sure in the same way.
+- **No routes are listed for an offer.** It then seems to carry nothing, so another offer may seem to save what it already carries.
 - **Traffic rows overlap,** since an interval has two rows for one block, or one block inside another. They're added up, so if you measure a block in parts, remove its old rows. The warning names a block and an interval to look at.
 
 If two offers advertise exactly the same block, the one that's listed first in OFFERS wins it, and that alone can decide a saving. The summary's opening lines then end with those offers, in **the order in which your routers have to prefer them.** If they prefer another, list the offers in that order.
 
 ## Starting from what you have
-With `--have`, the two tables and the ledger list only the combinations that include those offers, and the savings are measured against what you pay today, with just those offers and after any steering. Every other figure is as it is without `--have`. With `--have exchange`, the sample's costs are:
+With `--have`, the two tables of combinations and the ledger list only those that include the named offers. The savings are measured against what you pay today, with just those offers and after any steering. Every other figure is as it is without `--have`. If you add `--have exchange` to the command above, the costs are:
 
 ```
 offers                billed Mbps  upstream     fees    total  sure saving  at most  overfull
@@ -87,16 +103,44 @@ exchange                   3760.0   5640.00  1200.00  6840.00         0.00     0
 exchange+cloud             3760.0   5640.00  1950.00  7590.00      -750.00   258.00        13
 ```
 
-If the offers that you have split a block, they may carry it already, and you may pay less than today's total. The sure saving is then measured from the least that you may pay, so **it can be less than the difference between the two totals,** even for an offer that has nothing to do with that block. A line under the cost table then gives both ends of what you may pay today. Measuring the block in smaller parts settles it.
+If the offers that you have split a block, they may carry it already, and you may pay less than today's total. The sure saving is then measured from the least that you may pay, and "at most" from today's total. A line under the cost table gives both ends.
 
 ## Steering
-With `--steer`, a named offer's overflow moves into the spare room of its blocks' **fallbacks**, which are the other bought offers that would win every address of the block if bought alone. As much moves as can, and the offers that are listed first receive first. Unsure traffic never moves, and no room is kept for it.
+Some networks can send the traffic that doesn't fit on their own link through another of your connections, which is called steering. With `--steer`, a named offer's overflow moves into the spare room of its blocks' **fallbacks**. Those are the other bought offers that would win every address of the block if bought alone. As much moves as can, and the offers that are listed first receive first. Unsure traffic never moves, and no room is kept for it.
 
 The figures are then all after steering, so an offer's column includes what it receives, and overflow is what's left. There are two more columns:
-- **From steering** is the combination's total without `--steer`, less its total with it. It supposes that the networks move their traffic as well as it can be moved.
+- **From steering** is the combination's total without `--steer`, less its total with it.
 - **Steered,** in the peak table and the ledger, is the traffic that moved. The offers' columns already count it.
 
-A month of 2,000 blocks with 12 offers, all named and each advertising a random half of them, took 3 minutes and 500 MB on four cores, against 1 minute without `--steer`. Its 6 GB ledger took 3.5 minutes.
+## Limits
+Up to 12 offers are compared, and more are refused.
+
+The program can't tell that you made these mistakes in the files:
+- **A file that's cut short goes unnoticed** if what's left is valid, even when the cut is inside its last number. If the start or the end of the month is missing, only the dates in the report's first line show it.
+- **Rows are added up whatever an extra column says.** With a column for the direction, inbound and outbound traffic are billed as their sum, so give just the direction that's billed.
+- **Missing routes go unnoticed, including the upstream's,** unless an offer has none at all. They can make a saving look sure when it isn't.
+
+The estimates suppose these things:
+- Traffic follows the routes.
+- The file's intervals stand for the whole month, however many there are.
+- A full link's overflow reaches the upstream, unless it's steered to another offer. Routers drop it if you don't arrange that, so the cheapest row can be one that loses traffic.
+- Steering makes just the moves that were worked out, which are the best possible.
+
+Some figures say less than they may seem to:
+- The total and the best case behind "at most" are only bounds, which the real cost can't always reach.
+- With `--have`, the sure saving can be less than the difference between two totals, if the offers that you have split a block. That goes even for a new offer that has nothing to do with the block. Measuring the block in smaller parts settles it.
+- "From steering" isn't a sure saving, since unsure traffic may already fill the room that it counts on.
+- Overfull looks at each interval as a whole, so a shorter burst may still fill a link.
+
+Each offer doubles the number of combinations. These runs were of a month of five-minute totals for 2,000 blocks, on four cores:
+
+| Routes | Offers and options | Time | Memory |
+|-|-|-|-|
+| A million | 5 offers | 11 seconds | 1.1 GB |
+| A million | 12 offers | 97 seconds | 1.1 GB |
+| Each offer has a random half of the blocks | 12 offers | 1 minute | |
+| The same | 12 offers, all named by `--steer` | 3 minutes | 500 MB |
+| The same | The same with `--ledger`, which printed 6 GB | 3.5 minutes | |
 
 ## What's proved
 These hold for any routes, traffic, contract and combination, from when the files have been read until the figures are handed to the report. They're about the runs that give an answer. That a valid input gets one is only tested.
@@ -117,7 +161,7 @@ The cost table:
 Steering:
 - **Only a named offer's overflow moves, and only into the spare room of a fallback,** which is bought and advertises the whole block. Blocks with the same offer and the same fallbacks shed no more than their bytes between them.
 - **As much moves as those rules allow,** and the offers that are listed first receive as much as they can. The steered bytes are just those that moved.
-- **Steering never raises a total or an overfull count,** and "from steering" is exactly the difference between the two totals. It isn't a sure saving, since unsure traffic may already fill the room that it counts on.
+- **Steering never raises a total or an overfull count,** and "from steering" is exactly the difference between the two totals.
 
 What could mislead:
 - **The offers without routes are just those that no route names.**
@@ -126,28 +170,38 @@ What could mislead:
 - **An unsure block's own peak is the percentile of its own rows' bytes in each interval,** counting 0 for an interval without any.
 - **The unsure blocks are ordered by the greater of their two rates,** unrounded, and then as they were read. Working out the other rate, `peak Mbps`, is only tested.
 
-Turning those answers into the report's lines is only tested.
+Counting the skipped intervals, and turning those answers into the report's lines, are only tested.
 
 What would really happen, however each row's bytes are spread over the addresses of its block:
 - **You'd pay no more than the total,** and no less than the best case.
 - **You'd save no less than the sure saving, and no more than "at most",** over what you really pay today. If you have no offers, both are measured from the total of `none`.
-- **If overfull is 0, no offer gets more than its capacity in any interval.** That's over the interval as a whole, so a shorter burst may still fill it.
+- **If overfull is 0, no offer gets more than its capacity in any interval.** That's over the interval as a whole.
 
-Those three suppose that traffic follows the routes, and that steering makes just the moves that were worked out, which are the best possible. The two about money also suppose that the file's intervals stand for the whole month, and that the rest of a full link's overflow reaches the upstream. src/real_traffic.stet defines what would really happen.
+Those three rest on what the estimates suppose, which is listed under [Limits](#limits). src/real_traffic.stet defines what would really happen.
 
 ## What's checked on every run
-That a block from the Go code is no longer than its family's addresses, and has no bits set past its length. The program panics otherwise. The proofs take the Go code's word for a block's family, address and length.
+The program checks that a block from the Go code is no longer than its family's addresses, and has no bits set past its length. It panics otherwise. The proofs take the Go code's word for a block's family, address and length.
 
 ## What's only tested
-- **From the files to the output.** Generated files and options go through the whole command, and every line of the ledger and the summary is compared with a slow model's (src/plain_study.tests). These have up to 3 offers, 6 intervals and 16 rows of both families, with and without `--steer` and `--have`. With the examples, that's all that checks reading the files and options, turning capacities into bytes and bytes into rates, finding today's row, the exact savings with `--have`, the unsure blocks' peak Mbps, which block the file mentions first and how it's spelled, the order of equal costs, showing the commit as the billed rate, the warning of skipped intervals, the wording and order of the opening lines and their names, the line with what you may pay today, the line that explains overfull, and printing.
-- **The Go code,** on generated blocks of every length in both families, its refusal of mixed forms, and the block that it advises instead.
-- That both estimates are the real cost if single addresses are measured. Otherwise they're only bounds, which the real cost can't always reach.
-- That `--have` keeps the rows in the same order.
-- That wrong rows and options are refused, by examples and damaged files.
-- That columns are found in any order and spacing.
-- That deeply nested or repeated routes don't multiply the memory that's needed.
-- That the ledger's warnings come before its CSV.
-- That the search for what to steer ends, and quickly. Its answers are also compared with a library's maximum flow, with up to 12 offers.
-- A whole month with 12 offers, through the built program, with `--steer`, with `--have` and with neither.
+Generated files and options go through the whole command, and every line of the ledger and the summary is compared with a slow model's (src/plain_study.tests). These have up to 3 offers, 6 intervals and 16 rows of both families, with and without `--steer` and `--have`. That and the examples in src/command/ are all that checks these jobs:
+- **Reading.** The files and options are read, and capacities are turned into bytes. Each block keeps the place and the spelling of its first mention.
+- **The cost table.** Today's row is found, and the exact savings with `--have` are worked out. Equal costs are put in order, and the commit is shown as the billed rate if it's more.
+- **Rates.** Bytes are turned into Mbps, and each unsure block's peak Mbps is worked out.
+- **The lines around the tables.** Skipped intervals are counted. The opening lines have the right words, names and order, and so do the lines about what you may pay today and about overfull.
+- **Printing.** Each figure appears under its own heading.
 
-NOTES.md has the assumptions behind the estimates.
+Other tests check these things:
+- The Go code reads generated blocks of every length in both families. It refuses mixed forms, and advises the right block instead.
+- Both estimates are the real cost if single addresses are measured.
+- `--have` keeps the rows in the same order.
+- Wrong rows, wrong options and reserved names are refused, and a damaged file gives a report or a refusal.
+- Columns are found in any order and spacing.
+- Deeply nested or repeated routes don't multiply the memory that's needed.
+- The ledger's warnings come before its CSV.
+- The search for what to steer ends, and quickly. Its answers are also compared with a library's maximum flow, with up to 12 offers.
+- The built program gets through a whole month with 12 offers, with `--steer`, with `--have` and with neither.
+
+## Where the code is
+src/main.stet reads the files through src/inputs.stet, and hands a study to src/report.stet. The study's four jobs are in src/study/. The terms of the larger claims are in the files whose names end in `_rules`, and their lemmas are in src/proofs/. The tests of the whole command are in src/command/, with a file for each subject.
+
+NOTES.md has the rules that must always hold, and the finer ones that this page leaves out.
